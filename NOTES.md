@@ -1,0 +1,27 @@
+# Notes
+
+## Open questions
+SPEC.md leaves these open. Each is settled the way that gives the tenant more time.
+
+- **Is a wait of 14 days over on the 14th day, or after it?** After it. The day that it's counted
+  from doesn't count either, so after a notice on March 1 the next step may be on March 16. Even a
+  wait of 0 days puts the next step on the next day.
+- **Does "owed for 30 days" mean the balance, or the charges in it?** The charges. Payments go to
+  the oldest charges first, and what's left of those that are 30 days overdue has to reach the
+  minimum. A tenant who is always a little behind, but never on the same charge, doesn't qualify.
+- **Which sending counts if a notice went out twice?** The later one, since the tenant may rely on
+  it. The notices that follow it then have to be sent again.
+- **Which came first, if a payment and a notice have the same date?** The notice. So a payment
+  that restarts or ends the process cancels that notice too.
+
+## What must always hold
+1. No auction date is offered or approved before every required wait has run out.
+2. A notice that's sent late pushes back everything after it, and one that's sent too early
+   doesn't count.
+3. A tenant who doesn't owe enough, or hasn't for long enough, isn't on the schedule, and notices
+   from before they came off it never count again.
+4. Where the rules say that a partial payment restarts the process, no notice from before the
+   payment counts.
+5. The auction date that's offered is the earliest that the rules permit.
+6. A unit whose rules are missing, incomplete or unreadable gets no dates. Nothing has a default.
+7. No payment is overlooked: a row that can't be read, or that names no known unit, stops the run.
