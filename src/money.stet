@@ -1,0 +1,2 @@
+// An exact amount, in whatever currency the facility uses.
+pub type Money = Decimal(2)

@@ -1,0 +1,91 @@
+import ./helpers { on }
+
+const complete = """
+  # A comment, and then a blank line.
+
+  Minimum  Owed: 100.5  # Act s. 3
+  overdue for: 30 days
+  partial payment: restarts notices
+  notice 1: Late notice, by mail, wait 1 business day
+  notice 2: Lien notice, wait 14 days ending on a business day
+  closed weekdays: Saturday, sunday
+  holidays 2027: 01-01, 12-25
+  holidays 2028: none
+  """
+
+fn problems(text: Str) -> List<Problem> {
+  _ = parse(text) catch e { return e.problems }
+  []
+}
+
+test "every kind of rule is read, with the line that gives it" {
+  rules = parse(each(Text(complete), "\u{feff}{complete.replace("\n", "\r\n")}"))
+  expect rules.minimum == 100.50
+  expect rules.sources.minimum == Source { line: 3, text: "Minimum  Owed: 100.5  # Act s. 3" }
+  expect rules.overdue == Wait { days: 30, counting: :every_day }
+  expect rules.partial_payment == :restarts_notices
+  expect rules.notices.map(notice => notice.name) == ["Late notice, by mail", "Lien notice"]
+  expect rules.notices[0].wait == Wait { days: 1, counting: :business_days }
+  expect rules.notices[1].wait == Wait { days: 14, counting: :ending_on_business_day }
+  expect rules.calendar == Calendar {
+    closed_weekdays: [:saturday, :sunday],
+    holidays: Set.of([on("2027-01-01"), on("2027-12-25")]),
+    listed_years: Set.of([2027, 2028]),
+  }
+}
+
+test "a jurisdiction can say that it's never closed" {
+  text = complete.cut_text("closed weekdays").0 + "closed weekdays: none\nholidays: none"
+  expect parse(text).calendar
+    == Calendar { closed_weekdays: [], holidays: Set(), listed_years: none }
+}
+
+test "no rule has a default" {
+  (start, name) = each(
+    ("Minimum", "minimum owed"),
+    ("overdue", "overdue for"),
+    ("partial", "partial payment"),
+    ("notice", "notice 1"),
+    ("closed", "closed weekdays"),
+    ("holidays", "holidays"),
+  )
+  text = complete.lines().filter(line => not line.starts_with(start)).join("\n")
+  expect problems(text) == [Problem { line: none, message: "no rule for \"{name}\"" }]
+  expect problems("").size == 6
+}
+
+test "a line that's wrong or repeated spoils the file" {
+  (line, message) = each(
+    ("minimum owed 5", "expected RULE: VALUE"),
+    ("grace period: 5 days", "there's no rule called \"grace period\""),
+    ("minimum owed: 5", given_twice),
+    ("overdue for: 5 days", given_twice),
+    ("holidays 2027: 07-04", given_twice),
+    ("holidays: none", given_twice),
+    ("holidays: 07-04", holidays_layout),
+    ("holidays 29: 07-04", holidays_layout),
+    ("holidays 2029: 02-29", "\"02-29\" isn't a day of 2029, written as MM-DD"),
+    ("holidays 2029:", "\"\" isn't a day of 2029, written as MM-DD"),
+    ("notice 4: Sale notice, wait 5 days", "expected notice 3 next"),
+    ("notice 3: Sale notice", notice_layout),
+    ("notice 3: , wait 5 days", notice_layout),
+    ("notice 3: LIEN NOTICE, wait 5 days", "an earlier notice has the same name"),
+  )
+  expect problems("{complete}\n{line}") == [Problem { line: 11, message }]
+}
+
+test "a value that's unclear isn't guessed at" {
+  line = each(
+    "minimum owed: 0",
+    "minimum owed: -5",
+    "minimum owed: 1.005",
+    "overdue for: 30",
+    "overdue for: -1 days",
+    "overdue for: 2 weeks",
+    "overdue for: 99999999999999999999 days",
+    "partial payment: restarts",
+    "closed weekdays:",
+    "closed weekdays: monday, tuesday, wednesday, thursday, friday, saturday, sunday",
+  )
+  expect problems(line) is [Problem { line: some(1), .. }]
+}
