@@ -1,7 +1,25 @@
 // Helpers that several modules' tests share.
 import time
+import ./account { Entry }
 import ./calendar { Day }
+import ./money { Money }
+import ./rules
 
 pub fn on(date: Str) -> Day {
   (time.Date.parse(date) else panic("not a date")).day_number()
 }
+
+// Returns rules with two notices, weekends off and a holiday on Monday, January 18, 2027.
+pub fn sample_rules(partial_payment: Str = "continues") -> rules.Rules {
+  rules.parse("""
+    minimum owed: 100.00
+    overdue for: 10 days
+    partial payment: {partial_payment}
+    notice 1: Late notice, wait 7 days
+    notice 2: Lien notice, wait 5 business days
+    closed weekdays: saturday, sunday
+    holidays 2027: 01-18
+    """)
+}
+
+pub fn entry(date: Str, amount: Money) -> Entry { Entry { day: on(date), amount } }

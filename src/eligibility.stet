@@ -1,0 +1,147 @@
+// Whether a tenant owes enough, and has for long enough, and when the present process began.
+// It's worked out afresh from the whole account each time, so no payment can be left behind.
+import ./account { Account, cents_through }
+import ./calendar { Day, days_after, more_time_is_enough }
+import ./rules { Rules }
+
+pub data Start {
+  day: Day,                   // The first notice counts if it's sent on or after this day.
+  owed_since: Day,            // The minimum had been unpaid since this due date.
+  restarted_on: Day? = none,  // the day of the payment that put the start off, if one did
+}
+
+pub type Eligibility =
+  | below_minimum
+  | too_recent(Start)  // It will start then, unless more is paid.
+  | qualifies(Start)
+
+// What's left of the charges that are overdue for long enough, once all payments have gone to them.
+spec fn overdue_cents(account: Account, rules: Rules, day: Int) -> Int {
+  account.charges.sum(charge => {
+    if rules.calendar.has_run_out(rules.overdue, charge.day, day) { charge.amount.units } else { 0 }
+  }) - cents_through(account.payments, day)
+}
+
+pub spec fn owes_enough(account: Account, rules: Rules, day: Int) -> Bool {
+  overdue_cents(account, rules, day) >= rules.minimum.units
+}
+
+// Whether a payment on `paid` leaves standing a process that starts on `start`.
+pub spec fn survives_payment(rules: Rules, paid: Int, start: Int) -> Bool {
+  match rules.partial_payment {
+    :continues => true
+    :restarts_notices => paid < start
+    :restarts_everything => rules.calendar.has_run_out(rules.overdue, paid, start)
+  }
+}
+
+// Whether a process that starts on `start` is still good on `today`.
+pub spec fn may_start(account: Account, rules: Rules, start: Int, today: Int) -> Bool {
+  (every day in start..=today { owes_enough(account, rules, day) })
+    and every paid in account.payments {
+      paid.day > today or survives_payment(rules, paid.day, start)
+    }
+}
+
+// Only entries that are dated `today` or earlier are looked at.
+pub fn eligibility_on(account: Account, rules: Rules, today: Day) -> Eligibility {
+  // A tenant qualifies exactly when the rules say so.
+  claim if succeeds {
+    (result is :qualifies(_))
+      == (owes_enough(account, rules, today)
+        and (rules.partial_payment != :restarts_everything
+          or may_start(account, rules, today, today)))
+  }
+
+  // The process starts no earlier than it may, and no later.
+  claim if succeeds and result is :qualifies(start) {
+    may_start(account, rules, start.day, today)
+      and not may_start(account, rules, start.day - 1, today)
+  }
+
+  by_age = start_by_age(account, rules, today) else return :below_minimum
+  last_paid = account.last_payment_day(today)
+  proof more_time_is_enough(rules.calendar, rules.overdue)
+  prove if last_paid is none or (last_paid is some(paid) and paid < by_age.day) {
+    not owes_enough(account, rules, by_age.day - 1)
+  } by {
+    prove cents_through(account.payments, by_age.day - 1) >= cents_through(account.payments, today)
+  }
+
+  match rules.partial_payment {
+    :continues => {
+      if by_age.day > today { return :too_recent(by_age) }
+      :qualifies(unbroken_start(account, rules, by_age, today))
+    }
+    :restarts_notices => {
+      if by_age.day > today { return :too_recent(by_age) }
+      if last_paid is some(paid) and paid >= by_age.day {
+        return :qualifies(Start { ..by_age, day: days_after(paid, 1), restarted_on: paid })
+      }
+
+      :qualifies(by_age)
+    }
+    :restarts_everything => {
+      var start = by_age
+      if last_paid is some(paid) and paid > by_age.owed_since {
+        start = Start {
+          ..by_age,
+          day: rules.calendar.after_wait(rules.overdue, paid),
+          restarted_on: paid,
+        }
+      }
+
+      if start.day > today { :too_recent(start) } else { :qualifies(start) }
+    }
+  }
+}
+
+// Finds when the debt that's left on `today` became, or will become, old enough.
+fn start_by_age(account: Account, rules: Rules, today: Day) -> Start? {
+  claim if succeeds and result is none { not owes_enough(account, rules, today) }
+  claim if succeeds and result is some(start) {
+    rules.calendar.has_run_out(rules.overdue, start.owed_since, start.day)
+      and not rules.calendar.has_run_out(rules.overdue, start.owed_since, start.day - 1)
+  }
+
+  claim if succeeds and result is some(start) {
+    every day in start.day..=today { owes_enough(account, rules, day) }
+  }
+
+  // Earlier, it could only have been enough because less had been paid.
+  claim if succeeds and result is some(start) {
+    every day: Int {
+      if day < start.day
+          and cents_through(account.payments, day) >= cents_through(account.payments, today) {
+        not owes_enough(account, rules, day)
+      }
+    }
+  }
+
+  owed_since = try account.day_reaching(rules.minimum, today)
+  proof more_time_is_enough(rules.calendar, rules.overdue)
+  Start { day: rules.calendar.after_wait(rules.overdue, owed_since), owed_since }
+}
+
+// Goes back past each payment that left the tenant still qualifying.
+fn unbroken_start(account: Account, rules: Rules, latest: Start, today: Day) -> Start {
+  proved require every day in latest.day..=today { owes_enough(account, rules, day) }
+  proved require latest.day > latest.owed_since
+  claim if succeeds {
+    result.day <= latest.day and not owes_enough(account, rules, result.day - 1)
+  }
+
+  claim if succeeds {
+    every day in result.day..=today { owes_enough(account, rules, day) }
+  }
+
+  var start = latest
+  while start_by_age(account, rules, start.day - 1) is some(earlier) and earlier.day < start.day {
+    invariant start.owed_since < start.day <= latest.day
+    invariant every day in start.day..=today { owes_enough(account, rules, day) }
+
+    start = earlier
+  }
+
+  start
+}
