@@ -1,0 +1,133 @@
+// Dates each notice, sent or not, and the auction that follows them.
+import ./calendar { Day, more_time_is_enough }
+import ./rules { Rules }
+
+// `notice` is a position in the rules' list of notices.
+pub data Sending { notice: Size, day: Day }
+
+pub data Step {
+  allowed_from: Day,  // the day on which the wait before this notice has run out
+  last_sent: Day?,    // This may be too early to count.
+  day: Day,           // when it was sent, if that counts, or else the first day on which it can be
+}
+
+pub fn Step.is_done(self) -> Bool { @last_sent == @day }
+
+// It has a step for each of the rules' notices.
+pub data Schedule { steps: List<Step>, auction_allowed_from: Day, auction: Day }
+
+pub spec fn is_latest_sending(sent: [Sending], notice: Int, day: Int, today: Int) -> Bool {
+  day <= today
+    and (any one in sent { one.notice == notice and one.day == day })
+    and every other in sent { not (other.notice == notice and day < other.day <= today) }
+}
+
+// Whether everything before step number `position` leaves it free to happen on `day`. The auction
+// is the step after the last notice.
+spec fn is_ready(rules: Rules, start: Int, days: [Day], position: Int, day: Int) -> Bool {
+  if position == 0 { return day >= start }
+  0 < position <= min(days.size, rules.notices.size)
+    and rules.calendar.has_run_out(rules.notices[position - 1].wait, days[position - 1], day)
+}
+
+spec fn is_available(rules: Rules, today: Int, day: Int) -> Bool {
+  day >= today and rules.calendar.is_business_day(day)
+}
+
+// Whether the rules permit notices on `days` and then an auction on `auction`.
+pub spec fn is_permitted(
+  rules: Rules,
+  sent: [Sending],
+  start: Int,
+  today: Int,
+  days: [Day],
+  auction: Int,
+) -> Bool {
+  days.size == rules.notices.size
+    and (every position, day in days {
+      is_ready(rules, start, days, position, day)
+        and (is_latest_sending(sent, position, day, today) or is_available(rules, today, day))
+    })
+    and is_ready(rules, start, days, days.size, auction)
+    and is_available(rules, today, auction)
+}
+
+fn latest_sending(sent: [Sending], notice: Size, today: Day) -> Day? {
+  claim if result is some(day) { is_latest_sending(sent, notice, day, today) }
+  claim if result is none {
+    every one in sent { one.notice != notice or one.day > today }
+  }
+
+  sent.filter(one => one.notice == notice and one.day <= today).map(one => one.day).max()
+}
+
+// Plans a process that began on `start`, taking each step that's left as early as it can be taken.
+pub fn plan(rules: Rules, sent: [Sending], start: Day, today: Day) -> Schedule {
+  claim if succeeds {
+    is_permitted(rules, sent, start, today, result.steps.map(step => step.day), result.auction)
+  }
+
+  // No other choice of dates leads to an earlier auction.
+  claim every days: [Day], auction: Int {
+    if succeeds and is_permitted(rules, sent, start, today, days, auction) {
+      result.auction <= auction
+    }
+  }
+
+  // A notice is only marked as done if it's on file.
+  claim if succeeds {
+    every position, step in result.steps {
+      if step.is_done() { is_latest_sending(sent, position, step.day, today) }
+    }
+  }
+
+  // However late or often a notice was sent, the tenant gets its whole wait before the auction.
+  claim if succeeds {
+    every one in sent {
+      if one.day <= today and one.notice < rules.notices.size {
+        rules.calendar.has_run_out(rules.notices[one.notice].wait, one.day, result.auction)
+      }
+    }
+  }
+
+  var steps = List<Step>(), allowed_from = start
+  for position, notice in rules.notices {
+    spec planned = steps.map(step => step.day)
+
+    invariant steps.size == position
+    invariant is_ready(rules, start, planned, position, allowed_from)
+    invariant every at, step in steps {
+      is_ready(rules, start, planned, at, step.day)
+        and (is_latest_sending(sent, at, step.day, today) or is_available(rules, today, step.day))
+    }
+
+    invariant every at, step in steps {
+      if step.is_done() { is_latest_sending(sent, at, step.day, today) }
+    }
+
+    invariant every days: [Day], auction: Int, day: Int {
+      if is_permitted(rules, sent, start, today, days, auction)
+          and is_ready(rules, start, days, position, day) {
+        allowed_from <= day
+      }
+    }
+
+    invariant every one in sent {
+      if one.day <= today and one.notice < position {
+        rules.calendar.has_run_out(rules.notices[one.notice].wait, one.day, allowed_from)
+      }
+    }
+
+    step = plan_notice(rules, latest_sending(sent, position, today), allowed_from, today)
+    allowed_from = rules.calendar.after_wait(notice.wait, step.day)
+    steps.push(step)
+  }
+
+  auction = rules.calendar.first_business_day(max(allowed_from, today))
+  Schedule { steps, auction_allowed_from: allowed_from, auction }
+}
+
+fn plan_notice(rules: Rules, last_sent: Day?, allowed_from: Day, today: Day) -> Step {
+  if last_sent is some(day) and day >= allowed_from { return Step { allowed_from, last_sent, day } }
+  Step { allowed_from, last_sent, day: rules.calendar.first_business_day(max(allowed_from, today)) }
+}
