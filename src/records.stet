@@ -1,0 +1,116 @@
+// Reads a facility's four CSV files. Any row that's wrong fails the whole read, since the row that
+// would be skipped might be a payment.
+import csv
+import time
+import unicode
+import ./account { Account, Entry }
+import ./calendar { Day }
+import ./money { Money }
+
+pub data SentNotice { name: Text, day: Day }
+
+pub data Unit {
+  name: Text,
+  jurisdiction: Text,
+  account: Account = Account {},
+  notices: List<SentNotice> = [],
+}
+
+// The text of each file.
+pub data Files { units: Text, charges: Text, payments: Text, notices: Text }
+
+pub data BadRecord { file: Text, message: Text }
+
+data UnitRow { unit: Text, jurisdiction: Text }
+data AmountRow { unit: Text, date: time.Date, amount: Money }
+data NoticeRow { unit: Text, date: time.Date, notice: Text }
+
+UnitRow is csv.Csv
+AmountRow is csv.Csv
+NoticeRow is csv.Csv
+
+type BadRow { message: Text }
+
+// The units, by `unicode.name_key`.
+type Units = Map<Text, Unit>
+
+// Returns the units in the order that they're listed.
+pub fn parse(files: Files) -> List<Unit> {
+  var units = Map<Text, Unit>()
+  each_row<UnitRow>("units.csv", files.units, row => {
+    key = unicode.name_key(row.unit)
+    if key.is_empty() { fail BadRow { message: "the unit is blank" } }
+    if units.has(key) {
+      fail BadRow { message: "unit \"{row.unit}\" is listed twice" }
+    }
+
+    units[key] = Unit { name: row.unit, jurisdiction: row.jurisdiction }
+  })
+
+  each_entry(
+    "charges.csv",
+    files.charges,
+    edit units,
+    (edit account, entry) => account.charges.push(entry),
+  )
+  each_entry(
+    "payments.csv",
+    files.payments,
+    edit units,
+    (edit account, entry) => account.payments.push(entry),
+  )
+  each_row<NoticeRow>("notices.csv", files.notices, row => {
+    edit unit = units.get(unicode.name_key(row.unit)) else fail unknown_unit(row.unit)
+    unit.notices.push(SentNotice { name: row.notice, day: row.date.day_number() })
+  })
+
+  units.values()
+}
+
+fn unknown_unit(name: Str) -> BadRow { BadRow { message: "unit \"{name}\" isn't in units.csv" } }
+
+fn each_entry(file: Str, text: Str, edit units: Units, add: fn(edit Account, Entry)) {
+  // If the whole file can be added up, so can any part of an account.
+  var total: Money = 0
+  each_row<AmountRow>(file, text, row => {
+    edit unit = units.get(unicode.name_key(row.unit)) else fail unknown_unit(row.unit)
+    if row.amount < 0 { fail BadRow { message: "the amount is negative" } }
+    total = total.checked_add(row.amount)
+      else fail BadRow { message: "the amounts are too large to add up" }
+
+    // A payment of nothing mustn't restart a process.
+    if row.amount > 0 {
+      add(edit unit.account, Entry { day: row.date.day_number(), amount: row.amount })
+    }
+  })
+}
+
+fn each_row<Row: csv.Csv + Owned>(file: Str, text: Str, handle: fn(Row) fails BadRow) {
+  {
+    var reader = csv.named_reader(text, ',')
+    reader.rename_columns(name => name.trim().lower_ascii())
+
+    // Without this, a file with one row and no header would pass as having no rows.
+    columns = csv.column_names<Row>()
+    if not columns.all(column => reader.names.has(column)) {
+      fail BadRecord {
+        file,
+        message: "the first line has to name the columns {columns.join(", ")}",
+      }
+    }
+
+    while reader.next() {
+      if reader.row.all(cell => cell.is_blank()) { continue }
+      row = reader.decode<Row>(csv.RecordOptions { trim_cells: true })
+      handle(row) catch e {
+        fail BadRecord { file, message: "{e.message}, on line {reader.line}" }
+      }
+    }
+  } catch e {
+    fail match e {
+      BadRecord(bad) => bad
+      csv.ParseError(bad) => BadRecord { file, message: "{bad}" }
+      csv.RecordError(bad) => BadRecord { file, message: "{bad}" }
+    }
+  }
+}

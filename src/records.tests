@@ -1,0 +1,63 @@
+import ./helpers { entry, on }
+
+fn sample() -> Files {
+  Files {
+    units: "\u{feff}Unit, Tenant, Jurisdiction\r\nB-2,\"Lee, Ann\",north\r\nA-1,,\r\n,,\r\n",
+    charges: "amount,unit,date\n100,B-2,2027-01-01\n12.5, b-2 ,2026-12-01\n",
+    payments: "unit,date,amount\nA-1,2027-01-03,0.01\nB-2,2027-01-04,0.00\n",
+    notices: "unit,date,notice\nB-2,2027-01-05,Late notice\n",
+  }
+}
+
+fn problem(files: Files) -> Text {
+  _ = parse(files) catch e { return "{e.file}: {e.message}" }
+  "none"
+}
+
+test "each row goes to its unit, as a spreadsheet might have saved it" {
+  expect parse(sample()) == [
+    Unit {
+      name: "B-2",
+      jurisdiction: "north",
+      account: Account { charges: [entry("2027-01-01", 100), entry("2026-12-01", 12.50)] },
+      notices: [SentNotice { name: "Late notice", day: on("2027-01-05") }],
+    },
+    Unit {
+      name: "A-1",
+      jurisdiction: "",
+      account: Account { payments: [entry("2027-01-03", 0.01)] },
+    },
+  ]
+}
+
+test "a payment that can't be read or placed is never skipped" {
+  (row, message) = each(
+    ("C-3,2027-01-01,5", "unit \"C-3\" isn't in units.csv, on line 4"),
+    ("A-1,2027-01-01,-5", "the amount is negative, on line 4"),
+    ("A-1,2027-01-01,92233720368547758.07", "the amounts are too large to add up, on line 4"),
+    ("A-1,2027-01-01,1,200.00", "a row has a different number of cells than the header, on line 4"),
+    ("A-1,2027-01-01,5.005", "amount: must be a number with at most 2 decimal places, on line 4"),
+    (
+      "A-1,2027-01-01,",
+      "amount: is empty, but must be a number with at most 2 decimal places, on line 4",
+    ),
+    ("A-1,2027-02-29,5", "date: must be a date, such as 2026-01-02, on line 4"),
+  )
+  expect problem(Files { ..sample(), payments: sample().payments + row })
+    == "payments.csv: {message}"
+}
+
+test "a file needs its header, even if it has no rows" {
+  expect problem(Files { ..sample(), payments: each("", "A-1,2027-01-01,5\n") })
+    == "payments.csv: the first line has to name the columns unit, date, amount"
+  expect problem(Files { ..sample(), payments: "unit,date,amount" }) == "none"
+}
+
+test "each unit is listed once, and each notice names one" {
+  expect problem(Files { ..sample(), units: "unit,jurisdiction\nA-1,north\na-1,south" })
+    == "units.csv: unit \"a-1\" is listed twice, on line 3"
+  expect problem(Files { ..sample(), units: "unit,jurisdiction\n,north" })
+    == "units.csv: the unit is blank, on line 2"
+  expect problem(Files { ..sample(), notices: "unit,date,notice\nC-3,2027-01-01,Late notice" })
+    == "notices.csv: unit \"C-3\" isn't in units.csv, on line 2"
+}
