@@ -4,16 +4,15 @@ import csv
 import time
 import unicode
 import ./account { Account, Entry }
-import ./calendar { Day }
 import ./money { Money }
-
-pub data SentNotice { name: Text, day: Day }
+import ./rules { NoticeName }
+import ./schedule { Sending }
 
 pub data Unit {
   name: Text,
   jurisdiction: Text,
   account: Account = Account {},
-  notices: List<SentNotice> = [],
+  notices: List<Sending> = [],
 }
 
 // The text of each file.
@@ -61,7 +60,7 @@ pub fn parse(files: Files) -> List<Unit> {
   )
   each_row<NoticeRow>("notices.csv", files.notices, row => {
     edit unit = units.get(unicode.name_key(row.unit)) else fail unknown_unit(row.unit)
-    unit.notices.push(SentNotice { name: row.notice, day: row.date.day_number() })
+    unit.notices.push(Sending { name: NoticeName(row.notice), day: row.date.day_number() })
   })
 
   units.values()

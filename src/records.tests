@@ -1,4 +1,4 @@
-import ./helpers { entry, on }
+import ./helpers { entry, sending }
 
 fn sample() -> Files {
   Files {
@@ -20,7 +20,7 @@ test "each row goes to its unit, as a spreadsheet might have saved it" {
       name: "B-2",
       jurisdiction: "north",
       account: Account { charges: [entry("2027-01-01", 100), entry("2026-12-01", 12.50)] },
-      notices: [SentNotice { name: "Late notice", day: on("2027-01-05") }],
+      notices: [sending("2027-01-05", "Late notice")],
     },
     Unit {
       name: "A-1",

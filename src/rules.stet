@@ -7,8 +7,15 @@ import ./money { Money }
 // A line of the file as it was written, with its comment, to quote as the reason for a date.
 pub data Source { line: Int, text: Text }
 
+// Two names are the same if their keys are, which ignores case.
+pub data NoticeName { written: Text, key: Text }
+
+pub fn NoticeName.new(written: Str) -> NoticeName {
+  NoticeName { written, key: unicode.name_key(written) }
+}
+
 // `wait` has to run out after this notice, before the next notice or the auction.
-pub data Notice { name: Text, wait: Wait, source: Source }
+pub data Notice { name: NoticeName, wait: Wait, source: Source }
 
 pub table PartialPayment | words: Str {
   continues              | "continues"
@@ -141,20 +148,16 @@ fn Draft.add_notice(edit self, number: Str, value: Str, source: Source) {
   if number != "{expected}" { fail BadLine { message: "expected notice {expected} next" } }
 
   (written_name, some(rest)) = value.cut_last(',') else fail BadLine { message: notice_layout }
-  name = unicode.trim(written_name)
-  if name.is_empty() { fail BadLine { message: notice_layout } }
+  name = NoticeName(unicode.trim(written_name))
+  if name.key.is_empty() { fail BadLine { message: notice_layout } }
 
   ending = plain(rest)
   wait = ending.strip_prefix("wait ") else fail BadLine { message: notice_layout }
-  if @notices.any(notice => notice.is_named(name)) {
+  if @notices.any(notice => notice.name.key == name.key) {
     fail BadLine { message: "an earlier notice has the same name" }
   }
 
   @notices.push(Notice { name, wait: parse_wait(wait), source })
-}
-
-pub fn Notice.is_named(self, name: Str) -> Bool {
-  unicode.name_key(@name) == unicode.name_key(name)
 }
 
 fn Draft.add_holidays(edit self, written_year: Str, value: Str, source: Source) {

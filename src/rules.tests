@@ -24,7 +24,7 @@ test "every kind of rule is read, with the line that gives it" {
   expect rules.sources.minimum == Source { line: 3, text: "Minimum  Owed: 100.5  # Act s. 3" }
   expect rules.overdue == Wait { days: 30, counting: :every_day }
   expect rules.partial_payment == :restarts_notices
-  expect rules.notices.map(notice => notice.name) == ["Late notice, by mail", "Lien notice"]
+  expect rules.notices.map(notice => notice.name.written) == ["Late notice, by mail", "Lien notice"]
   expect rules.notices[0].wait == Wait { days: 1, counting: :business_days }
   expect rules.notices[1].wait == Wait { days: 14, counting: :ending_on_business_day }
   expect rules.calendar == Calendar {

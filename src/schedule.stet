@@ -1,9 +1,10 @@
 // Dates each notice, sent or not, and the auction that follows them.
-import ./calendar { Day, more_time_is_enough }
-import ./rules { Rules }
+import ./calendar { Day }
+import ./rules { Notice, NoticeName, Rules }
 
-// `notice` is a position in the rules' list of notices.
-pub data Sending { notice: Size, day: Day }
+pub data Sending { name: NoticeName, day: Day }
+
+pub fn Sending.is_of(self, notice: Notice) -> Bool { @name.key == notice.name.key }
 
 pub data Step {
   allowed_from: Day,  // the day on which the wait before this notice has run out
@@ -16,10 +17,10 @@ pub fn Step.is_done(self) -> Bool { @last_sent == @day }
 // It has a step for each of the rules' notices.
 pub data Schedule { steps: List<Step>, auction_allowed_from: Day, auction: Day }
 
-pub spec fn is_latest_sending(sent: [Sending], notice: Int, day: Int, today: Int) -> Bool {
+pub spec fn is_latest_sending(sent: [Sending], notice: Notice, day: Int, today: Int) -> Bool {
   day <= today
-    and (any one in sent { one.notice == notice and one.day == day })
-    and every other in sent { not (other.notice == notice and day < other.day <= today) }
+    and (any one in sent { one.is_of(notice) and one.day == day })
+    and every other in sent { not (other.is_of(notice) and day < other.day <= today) }
 }
 
 // Whether everything before step number `position` leaves it free to happen on `day`. The auction
@@ -46,19 +47,35 @@ pub spec fn is_permitted(
   days.size == rules.notices.size
     and (every position, day in days {
       is_ready(rules, start, days, position, day)
-        and (is_latest_sending(sent, position, day, today) or is_available(rules, today, day))
+        and (is_latest_sending(sent, rules.notices[position], day, today)
+          or is_available(rules, today, day))
     })
     and is_ready(rules, start, days, days.size, auction)
     and is_available(rules, today, auction)
 }
 
-fn latest_sending(sent: [Sending], notice: Size, today: Day) -> Day? {
+// Whether the wait after every sending of this notice, up to `today`, has run out on `day`.
+pub spec fn is_waited_out(
+  rules: Rules,
+  sent: [Sending],
+  notice: Notice,
+  today: Int,
+  day: Int,
+) -> Bool {
+  every one in sent {
+    if one.is_of(notice) and one.day <= today {
+      rules.calendar.has_run_out(notice.wait, one.day, day)
+    }
+  }
+}
+
+fn latest_sending(sent: [Sending], notice: Notice, today: Day) -> Day? {
   claim if result is some(day) { is_latest_sending(sent, notice, day, today) }
   claim if result is none {
-    every one in sent { one.notice != notice or one.day > today }
+    every one in sent { not one.is_of(notice) or one.day > today }
   }
 
-  sent.filter(one => one.notice == notice and one.day <= today).map(one => one.day).max()
+  sent.filter(one => one.is_of(notice) and one.day <= today).map(one => one.day).max()
 }
 
 // Plans a process that began on `start`, taking each step that's left as early as it can be taken.
@@ -77,17 +94,15 @@ pub fn plan(rules: Rules, sent: [Sending], start: Day, today: Day) -> Schedule {
   // A notice is only marked as done if it's on file.
   claim if succeeds {
     every position, step in result.steps {
-      if step.is_done() { is_latest_sending(sent, position, step.day, today) }
+      if step.is_done() {
+        is_latest_sending(sent, rules.notices[position], step.day, today)
+      }
     }
   }
 
   // However late or often a notice was sent, the tenant gets its whole wait before the auction.
   claim if succeeds {
-    every one in sent {
-      if one.day <= today and one.notice < rules.notices.size {
-        rules.calendar.has_run_out(rules.notices[one.notice].wait, one.day, result.auction)
-      }
-    }
+    every notice in rules.notices { is_waited_out(rules, sent, notice, today, result.auction) }
   }
 
   var steps = List<Step>(), allowed_from = start
@@ -98,11 +113,12 @@ pub fn plan(rules: Rules, sent: [Sending], start: Day, today: Day) -> Schedule {
     invariant is_ready(rules, start, planned, position, allowed_from)
     invariant every at, step in steps {
       is_ready(rules, start, planned, at, step.day)
-        and (is_latest_sending(sent, at, step.day, today) or is_available(rules, today, step.day))
+        and (is_latest_sending(sent, rules.notices[at], step.day, today)
+          or is_available(rules, today, step.day))
     }
 
     invariant every at, step in steps {
-      if step.is_done() { is_latest_sending(sent, at, step.day, today) }
+      if step.is_done() { is_latest_sending(sent, rules.notices[at], step.day, today) }
     }
 
     invariant every days: [Day], auction: Int, day: Int {
@@ -112,13 +128,11 @@ pub fn plan(rules: Rules, sent: [Sending], start: Day, today: Day) -> Schedule {
       }
     }
 
-    invariant every one in sent {
-      if one.day <= today and one.notice < position {
-        rules.calendar.has_run_out(rules.notices[one.notice].wait, one.day, allowed_from)
-      }
+    invariant every at in 0..position {
+      is_waited_out(rules, sent, rules.notices[at], today, allowed_from)
     }
 
-    step = plan_notice(rules, latest_sending(sent, position, today), allowed_from, today)
+    step = plan_notice(rules, latest_sending(sent, notice, today), allowed_from, today)
     allowed_from = rules.calendar.after_wait(notice.wait, step.day)
     steps.push(step)
   }

@@ -1,0 +1,69 @@
+// Where a unit stands on a given day.
+import ./calendar { Day }
+import ./eligibility { Start, eligibility_on, may_start }
+import ./records { Unit }
+import ./rules { Rules }
+import ./schedule { Schedule, Sending, is_permitted, is_waited_out, plan }
+
+pub type Standing = below_minimum | too_recent(Start) | scheduled(Start, Schedule)
+
+// A notice was sent in this process that the rules give no wait for.
+pub data UnknownNotice { sending: Sending }
+
+// Fails, with an UnknownNotice or a CalendarGap, if the rules don't cover the case.
+pub fn assess(unit: Unit, rules: Rules, today: Day) -> Standing {
+  // An auction is only offered at the end of a process that the rules permit.
+  claim if succeeds and result is :scheduled(start, schedule) {
+    may_start(unit.account, rules, start.day, today)
+      and is_permitted(
+        rules,
+        unit.notices,
+        start.day,
+        today,
+        schedule.steps.map(step => step.day),
+        schedule.auction,
+      )
+  }
+
+  // No process that the rules permit, whenever it starts, ends in an earlier auction.
+  claim every other_start: Int, days: [Day], auction: Int {
+    if succeeds
+        and result is :scheduled(_, schedule)
+        and may_start(unit.account, rules, other_start, today)
+        and is_permitted(rules, unit.notices, other_start, today, days, auction) {
+      schedule.auction <= auction
+    }
+  }
+
+  // Nobody is on the schedule while their balance is under the minimum.
+  claim if succeeds and result is :scheduled(_, _) { unit.account.balance(today) >= rules.minimum }
+
+  // The tenant gets the whole wait after every notice that they were sent.
+  claim if succeeds and result is :scheduled(_, schedule) {
+    every notice in rules.notices {
+      is_waited_out(rules, unit.notices, notice, today, schedule.auction)
+    }
+  }
+
+  // Where a payment restarts the process, no notice counts unless it was sent after the payment.
+  claim if succeeds and result is :scheduled(_, schedule) and rules.partial_payment != :continues {
+    every paid in unit.account.payments {
+      every step in schedule.steps { paid.day > today or paid.day < step.day }
+    }
+  }
+
+  start = match eligibility_on(unit.account, rules, today) {
+    :below_minimum => return :below_minimum
+    :too_recent(later) => return :too_recent(later)
+    :qualifies(since) => since
+  }
+
+  for sending in unit.notices {
+    if start.day <= sending.day <= today
+        and not rules.notices.any(notice => sending.is_of(notice)) {
+      fail UnknownNotice { sending }
+    }
+  }
+
+  :scheduled(start, plan(rules, unit.notices, start.day, today))
+}
