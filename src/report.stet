@@ -1,0 +1,161 @@
+// Words a unit's standing, with the lines of the rules behind each date.
+import printf
+import ./calendar { CalendarGap, Day, Wait, date_of, weekday_of }
+import ./eligibility { Start }
+import ./records { Unit }
+import ./rules { Rules, Source }
+import ./schedule { Schedule }
+import ./standing { Standing, UnknownNotice }
+
+pub fn rules_file(jurisdiction: Str) -> Text { "rules/{jurisdiction}.txt" }
+
+type Report { file: Text, text: Text = "" }
+
+fn Report.new(unit: Unit, standing: Str, today: Day) -> Report {
+  var report = Report { file: rules_file(unit.jurisdiction) }
+  report.add_line("Unit {unit.name}: {standing}")
+  last_paid = unit.account.last_payment_day(today).map(day => ", last paid on {date_of(day)}")
+  report.say("Balance {unit.account.balance(today)}{last_paid else ""}")
+
+  later = unit.account.payments.count(paid => paid.day > today)
+    + unit.notices.count(sending => sending.day > today)
+  if later > 0 {
+    records = later.with_noun("payment or notice", "payments or notices")
+    report.say("Not counted: {records} dated after {date_of(today)}")
+  }
+
+  report
+}
+
+// The files' text is in most lines, and mustn't be able to forge one or drive the terminal.
+fn Report.add_line(edit self, line: Str) {
+  @text.add("{printf.replace_control_chars(line.replace("\t", " "))}\n")
+}
+
+fn Report.say(edit self, line: Str) { @add_line("  {line}") }
+
+fn Report.cite(edit self, sources: [Source]) {
+  for source in sources.sorted_by(each => each.line).chunks_by(each => each.line) {
+    @add_line("      {@file}:{source[0].line}: {source[0].text}")
+  }
+}
+
+pub fn stopped(unit: Unit, reasons: [Text], today: Day) -> Text {
+  var report = Report(unit, "STOPPED, for lack of rules", today)
+  for reason in reasons { report.say(reason) }
+  report.text
+}
+
+pub fn gap_reason(unit: Unit, gap: CalendarGap) -> Text {
+  file = rules_file(unit.jurisdiction)
+  match gap {
+    :unlisted_year(year) => "{file}: no rule for \"holidays {year.zero_pad(4)}\""
+    :after_year_9999 => "{file}: the schedule would go past the year 9999"
+  }
+}
+
+pub fn unknown_notice_reason(unit: Unit, unknown: UnknownNotice) -> Text {
+  file = rules_file(unit.jurisdiction)
+  "{file}: no rule for \"{unknown.sending.name.written}\", sent on {date_of(unknown.sending.day)}"
+}
+
+pub fn describe(unit: Unit, rules: Rules, standing: Standing, today: Day) -> Text {
+  heading = match standing {
+    :below_minimum => if unit.account.balance(today) > 0 {
+      "owes too little to qualify"
+    } else {
+      "paid up"
+    }
+    :too_recent(_) => "doesn't qualify yet"
+    :scheduled(_, _) => "ON THE SCHEDULE"
+  }
+
+  var report = Report(unit, heading, today)
+  match standing {
+    :below_minimum => report.cite([rules.sources.minimum])
+    :too_recent(start) => {
+      report.add_start("Unless more is paid, qualifies on", rules, start)
+    }
+    :scheduled(start, schedule) => {
+      report.add_start("Notices count from", rules, start)
+      report.add_schedule(rules, schedule, today)
+    }
+  }
+
+  report.text
+}
+
+fn Report.add_start(edit self, lead: Str, rules: Rules, start: Start) {
+  var sources: List<Source> = [
+    rules.sources.minimum,
+    rules.sources.overdue,
+    rules.sources.partial_payment,
+  ]
+  reason = if start.restarted_on is some(paid) {
+    if rules.partial_payment == :restarts_everything {
+      sources += closures_in_wait(rules, rules.overdue, paid, start.day)
+    }
+
+    "the payment on {date_of(paid)} restarted the process"
+  } else {
+    sources += closures_in_wait(rules, rules.overdue, start.owed_since, start.day)
+    "{rules.minimum} or more unpaid since {date_of(start.owed_since)}"
+  }
+
+  @say("{lead} {date_of(start.day)}: {reason}")
+  @cite(sources)
+}
+
+fn Report.add_schedule(edit self, rules: Rules, schedule: Schedule, today: Day) {
+  for position, step in schedule.steps {
+    notice = rules.notices[position]
+    wait_over = schedule.steps.get(position + 1)?.allowed_from else schedule.auction_allowed_from
+    action = if step.is_done() { "sent on" } else { "SEND on" }
+    @say(
+      "{notice.name.written}: {action} {date_of(step.day)}, wait through {date_of(wait_over - 1)}"
+    )
+    if not step.is_done() and step.last_sent is some(sent) {
+      @say(
+        "  The one sent on {date_of(sent)} doesn't count, since it came before {date_of(step.allowed_from)}"
+      )
+    }
+
+    @cite(
+      [notice.source]
+        + closures(rules, max(step.allowed_from, today), step.day)
+        + closures_in_wait(rules, notice.wait, step.day, wait_over)
+    )
+  }
+
+  is_ready = schedule.steps.all(step => step.is_done())
+  condition = if is_ready { "" } else { ", if the notices are sent on those dates" }
+  @say("Earliest auction: {date_of(schedule.auction)}{condition}")
+  @cite(
+    [rules.notices[rules.notices.size - 1].source]
+      + closures(rules, max(schedule.auction_allowed_from, today), schedule.auction)
+  )
+}
+
+// Returns the rules that made a wait longer than its number of days.
+fn closures_in_wait(rules: Rules, wait: Wait, start: Day, over: Day) -> List<Source> {
+  match wait.counting {
+    :every_day => []
+    :business_days => closures(rules, start + 1, over)
+    :ending_on_business_day => closures(rules, start + wait.days, over)
+  }
+}
+
+// Returns the rules that close any day from `first` up to, but not including, `end`.
+fn closures(rules: Rules, first: Day, end: Int) -> List<Source> {
+  var sources = List<Source>()
+  for day in Int(first)..end {
+    if rules.calendar.closed_weekdays.has(weekday_of(day)) {
+      sources.push_unique(rules.sources.closed_weekdays)
+    } else if rules.calendar.holidays.has(day) {
+      source = rules.sources.holidays.get(date_of(day).year) else panic("each holiday has a line")
+      sources.push_unique(source)
+    }
+  }
+
+  sources
+}
