@@ -1,49 +1,115 @@
-// program [FILE]
-//
-// Reads the named file, or standard input if there's none, passes the bytes to the rules module,
-// and writes the result to standard output.
+// The command line. README.md has the files' layouts and the exit codes.
 import cli
 import io
 import system
-import ./sample
+import time
+import unicode
+import ./calendar { CalendarGap, Day }
+import ./facility { Law }
+import ./records { BadRecord, Unit }
+import ./report
+import ./rules { Rules }
+import ./standing { UnknownNotice }
 
-// Reads a file, and writes the result.
-data Options { file: cli.File? }
+// Schedules lien notices for overdue storage units, by the rules that you supply. FOLDER holds
+// units.csv, charges.csv, payments.csv, notices.csv and rules/JURISDICTION.txt.
+data Options { command: Command }
 
-Options is cli.Cli { file as "FILE" }
+type Command =
+  // print each unit's standing, notices and auction date
+  | schedule(folder: cli.File, ScheduleOptions)
 
-// The ways that a run can fail. Each one holds the message for the user.
-type Failure = read_failed(Text) | write_failed(Text)
-
-// This keeps the whole input in memory. If it may be large, use the reader's `each_line` instead.
-fn read_input(file: cli.File?) -> List<u8> {
-  reader = if file is some(named) { io.reader(named.path()) } else { io.stdin() }
-  reader.read_all()
+data ScheduleOptions {
+  on: time.Date,  // the date to work out the standing for, as YYYY-MM-DD
+  unit: Text?,    // print only this unit
 }
 
-// If you add commands that change saved data, have them all save through one function, and check
-// your rules about that data there (`stet doc PROVE-MORE.change`).
-fn run(options: Options) {
-  input = read_input(options.file) catch e { fail Failure.read_failed("{e}") }
-  output = sample.process(input)
-  io.with_stdout(printer => printer(output)) catch e {
-    fail Failure.write_failed("the output is incomplete: {e.text()}")
+Options is cli.Cli { command as "COMMAND" }
+ScheduleOptions is cli.Cli { on as "--on DATE", unit as "--unit UNIT" }
+
+type NoSuchUnit { name: Text }
+
+// `is_ok` is false if a unit was stopped.
+type Output { text: Text, is_ok: Bool }
+
+fn find_unit(units: [Unit], name: Str) -> Unit {
+  key = unicode.name_key(name)
+  units.first_where(unit => unicode.name_key(unit.name) == key) else fail NoSuchUnit { name }
+}
+
+fn stop(unit: Unit, reasons: [Text], today: Day) -> Output {
+  Output { text: report.stopped(unit, reasons, today), is_ok: false }
+}
+
+// Calls `answer` with the unit's rules. If there are none, or they don't cover its case, the unit
+// is reported as stopped.
+fn unless_stopped(
+  unit: Unit,
+  law: Law,
+  today: Day,
+  answer: fn(Rules) -> Output fails CalendarGap | UnknownNotice,
+) -> Output {
+  match law {
+    :unknown(reasons) => stop(unit, reasons, today)
+    :known(rules) => answer(rules) catch e {
+      reason = match e {
+        CalendarGap(gap) => report.gap_reason(unit, gap)
+        UnknownNotice(unknown) => report.unknown_notice_reason(unit, unknown)
+      }
+
+      stop(unit, [reason], today)
+    }
   }
 }
 
-// Prints the message on standard error, with any control characters escaped, and returns the code.
+fn schedule(folder: Path, options: ScheduleOptions) -> Output {
+  var units = facility.read_units(folder)
+  if options.unit is some(name) { units = [find_unit(units, name)] }
+
+  today = options.on.day_number()
+  var laws = Map<Text, Law>(), output = Output { text: "Standing on {options.on}\n", is_ok: true }
+  for unit in units {
+    law = laws.get_or_insert_by(
+      unit.jurisdiction,
+      () => facility.read_law(folder, unit.jurisdiction),
+    )
+    section = unless_stopped(unit, law, today, rules => {
+      Output {
+        text: report.describe(unit, rules, standing.assess(unit, rules, today), today),
+        is_ok: true,
+      }
+    })
+
+    output.text.add("\n{section.text}")
+    if not section.is_ok { output.is_ok = false }
+  }
+
+  output
+}
+
+fn run(command: Command) -> Output {
+  match command {
+    :schedule(folder, options) => schedule(folder.path(), options)
+  }
+}
+
 fn report_error(exit_code: u8, message: Str) -> u8 {
-  io.report(exit_code, "program: {system.unquoted_line(message)}")
+  io.report(exit_code, "liens: {system.unquoted_line(message)}")
 }
 
 fn main() -> u8 {
-  options = cli.read<Options>("program") catch e { return cli.report(e) }
-  run(options) catch failure {
-    return match failure {
-      :read_failed(message) => report_error(2, message)
-      :write_failed(message) => report_error(3, message)
-    }
+  options = cli.read<Options>("liens") catch e { return cli.report(e) }
+  output = run(options.command) catch e {
+    return report_error(2, match e {
+      io.Error(unreadable) => "{unreadable}"
+      BadRecord(bad) => "{bad.file}: {bad.message}"
+      NoSuchUnit(unit) => "unit \"{unit.name}\" isn't in units.csv"
+    })
   }
 
-  0
+  io.with_stdout(add => add(output.text)) catch e {
+    return report_error(3, "the output is incomplete: {e}")
+  }
+
+  if output.is_ok { 0 } else { 1 }
 }

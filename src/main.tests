@@ -1,80 +1,98 @@
-// These tests run the real main on a simulated machine. Add your spec's examples here.
-import tasks
-import server/scenarios { CommandResult, check_concurrent, run_command, start_command }
+// These tests run the real main on a simulated machine, which holds a copy of example/.
+import server/scenarios { CommandResult, run_command, start_command, write_file }
 
-// Runs a test's commands on a machine that starts with these files.
-fn with_tool(scene: fn()) {
-  scenarios.run(main, autostart: false, files: [("in", "a\nb\n")], scene)
-}
+const example_files = embed "../example/"
+const example_rules = embed "../example/rules/"
+const example_output: [u8] = embed "../test/example.out"
 
-// Commands that may run at the same time on the same files. List every command that writes, and one
-// that reads. The test pauses one command at each of its file operations in turn, and runs the
-// other meanwhile. If two runs never share a file, delete this table and its test.
-table Concurrent | arguments: Str {
-  read           | "in"
-}
-
-test "two commands at once act as if one ran after the other" (
-  first: Concurrent,
-  second: Concurrent,
-) with scenarios {
-  // `busy` lists the messages with which a command refuses to run beside another on purpose.
-  with_tool(() => check_concurrent(first.arguments, second.arguments, busy: ["it's busy"]))
-}
-
-// A test like this one suits a command that writes files. It tries a kill, a power loss and a
-// failing disk at each of the command's file operations, and then runs the command again. `reads`
-// are commands that print the state. Without them, it compares the files.
-//
-//   test "whatever fails, the state is the old one or the new one" with scenarios {
-//     with_tool(() => check_all_or_nothing("append in c", reads: ["show c"]))
-//   }
-
-// The generated input uses only a few words, so that the same word often appears more than once.
-table Word | text: Str {
-  a        | "a"
-  b        | "b"
-  blank    | ""
-}
-
-// Replace this with a model of your spec: work out the answer in a slow and obvious way, and
-// compare the whole output.
-test "matches a simple model" (words: List<Word>, ends_with_newline: Bool) with scenarios {
-  var input = words.map(word => word.text).join("\n")
-  if ends_with_newline { input += "\n" }
-  expected = input  // Compute this from `words`, as the spec describes.
-  with_tool(() => {
-    expect run_command("", input: input) == CommandResult { stdout: expected }
+fn with_example(scene: fn()) {
+  scenarios.run(main, autostart: false, () => {
+    for (name, bytes) in example_files { write_file("example/{name}", bytes) }
+    for (name, bytes) in example_rules { write_file("example/rules/{name}", bytes) }
+    scene()
   })
 }
 
-// Changes one byte of a valid input, or truncates the input there. A loop that stops making
-// progress runs into the limits and fails this test.
-test "damaged input doesn't hang the program" (position: u16, new_byte: u8?) {
-  var input = copy "a\nb\n".bytes  // Use an input that has every part of your format in it.
-  index = Int(position) % input.size
-  if new_byte is some(byte) { input[index] = byte } else { input.truncate(index) }
-  _ = tasks.isolated(
-    limits: tasks.Limits { cpu: :total(1s), memory: 1 << 28 },
-    () => sample.process(input).size,
-  )
+fn schedule_of(unit: Str, today: Str = "2027-01-06") -> CommandResult {
+  run_command("schedule example --on {today} --unit {unit}")
 }
 
-// Write one line for each case. Keep long output in a file:
-// `const expected: [u8] = embed "../test/a.out"`.
-test "the spec's examples, and each exit code" with scenarios {
-  with_tool(() => {
-    expect run_command("in") == CommandResult { stdout: "a\nb\n" }
-    expect run_command("x")
-      == CommandResult { exit_code: 2, stderr: "program: \"x\": no such file or folder\n" }
-    expect run_command("--help").stdout.contains("usage")
+fn last_line(result: CommandResult) -> (Int, Text) {
+  (result.exit_code, result.stdout.lines().last() else "")
+}
+
+test "every unit is reported, though one has no rules" with scenarios {
+  with_example(() => {
+    expect run_command("schedule example --on 2027-01-06")
+      == CommandResult { exit_code: 1, stdout: example_output.utf8_lossy() }
   })
 }
 
-// To choose another code, print with `io.write_stdout`.
+test "one unit can be asked for" with scenarios {
+  with_example(() => {
+    expect schedule_of("b-202") == CommandResult {
+      stdout: """
+        Standing on 2027-01-06
+
+        Unit B-202: paid up
+          Balance 0.00, last paid on 2026-12-03
+              rules/southport.txt:2: minimum owed: 50.00  # Code 12.1
+
+        """,
+    }
+  })
+}
+
+test "each way of lacking rules stops the unit, and says what's lacking" with scenarios {
+  with_example(() => {
+    expect last_line(schedule_of("A-101", "2028-01-06"))
+      == (1, "  rules/northland.txt: no rule for \"holidays 2028\"")
+    expect last_line(schedule_of("B-201", "9999-12-30"))
+      == (1, "  rules/southport.txt: the schedule would go past the year 9999")
+
+    write_file("example/notices.csv", "unit,date,notice\nA-101,2026-12-01,Reminder")
+    expect last_line(schedule_of("A-101"))
+      == (1, "  rules/northland.txt: no rule for \"Reminder\", sent on 2026-12-01")
+
+    write_file("example/rules/eastvale.txt", "minimum owed: 5")
+    expect last_line(schedule_of("C-301")) == (1, "  rules/eastvale.txt: no rule for \"holidays\"")
+    write_file("example/rules/eastvale.txt", "\nminimum owed")
+    expect last_line(schedule_of("C-301")) == (1, "  rules/eastvale.txt:2: expected RULE: VALUE")
+  })
+}
+
+test "a jurisdiction can't be blank, or name a file outside rules/" with scenarios {
+  with_example(() => {
+    units = "unit,jurisdiction\nA-101,\nA-102,../rules/northland\nB-201,\nB-202,\nB-203,\nC-301,"
+    write_file("example/units.csv", units)
+    expect last_line(schedule_of("A-101")) == (1, "  units.csv gives this unit no jurisdiction")
+    expect schedule_of("A-102").stdout.contains("Unit A-102: STOPPED")
+  })
+}
+
+test "bad records or arguments print no dates at all" with scenarios {
+  with_example(() => {
+    expect schedule_of("Z-9")
+      == CommandResult { exit_code: 2, stderr: "liens: unit \"Z-9\" isn't in units.csv\n" }
+    expect run_command("schedule other --on 2027-01-06") == CommandResult {
+      exit_code: 2,
+      stderr: "liens: \"other/units.csv\": no such file or folder\n",
+    }
+
+    expect run_command("schedule example").exit_code == 2
+    expect schedule_of("A-101", "2027-02-30").exit_code == 2
+
+    write_file("example/payments.csv", "unit,date,amount\nA101,2027-01-05,440.00")
+    expect schedule_of("A-101") == CommandResult {
+      exit_code: 2,
+      stderr: "liens: payments.csv: unit \"A101\" isn't in units.csv, on line 2\n",
+    }
+  })
+}
+
 test "a reader that goes away ends the tool with 141" with scenarios {
-  with_tool(() => {
-    process = start_command("in")
+  with_example(() => {
+    process = start_command("schedule example --on 2027-01-06")
     process.close_output()
     expect process.wait_for_exit(1m) == 141
   })
