@@ -4,6 +4,7 @@ import io
 import system
 import time
 import unicode
+import ./approval
 import ./calendar { CalendarGap, Day }
 import ./facility { Law }
 import ./records { BadRecord, Unit }
@@ -16,20 +17,30 @@ import ./standing { UnknownNotice }
 data Options { command: Command }
 
 type Command =
-  // print each unit's standing, notices and auction date
-  | schedule(folder: cli.File, ScheduleOptions)
+  | schedule(folder: cli.File, ScheduleOptions)  // print each unit's standing and dates
+  | approve(folder: cli.File, ApproveOptions)    // say whether an auction may be held on a date
 
 data ScheduleOptions {
   on: time.Date,  // the date to work out the standing for, as YYYY-MM-DD
   unit: Text?,    // print only this unit
 }
 
+data ApproveOptions {
+  on: time.Date,       // the date to work out the standing for, as YYYY-MM-DD
+  unit: Text,          // the unit to be auctioned
+  auction: time.Date,  // the proposed date of the auction
+}
+
 Options is cli.Cli { command as "COMMAND" }
 ScheduleOptions is cli.Cli { on as "--on DATE", unit as "--unit UNIT" }
 
+ApproveOptions is cli.Cli {
+  on as "--on DATE", unit as "--unit UNIT", auction as "--auction DATE"
+}
+
 type NoSuchUnit { name: Text }
 
-// `is_ok` is false if a unit was stopped.
+// `is_ok` is false if a unit was stopped or an auction was refused.
 type Output { text: Text, is_ok: Bool }
 
 fn find_unit(units: [Unit], name: Str) -> Unit {
@@ -87,9 +98,24 @@ fn schedule(folder: Path, options: ScheduleOptions) -> Output {
   output
 }
 
+fn approve(folder: Path, options: ApproveOptions) -> Output {
+  unit = find_unit(facility.read_units(folder), options.unit)
+  today = options.on.day_number()
+  auction = options.auction.day_number()
+  section = unless_stopped(unit, facility.read_law(folder, unit.jurisdiction), today, rules => {
+    decision = approval.decide(unit, rules, today, auction)
+    description = report.describe(unit, rules, decision.standing, today)
+    verdict = report.verdict(unit, rules, decision, today, auction)
+    Output { text: "{description}\n{verdict}", is_ok: decision.refusal is none }
+  })
+
+  Output { ..section, text: "Standing on {options.on}\n\n{section.text}" }
+}
+
 fn run(command: Command) -> Output {
   match command {
     :schedule(folder, options) => schedule(folder.path(), options)
+    :approve(folder, options) => approve(folder.path(), options)
   }
 }
 

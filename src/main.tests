@@ -90,6 +90,34 @@ test "bad records or arguments print no dates at all" with scenarios {
   })
 }
 
+fn approval_of(unit: Str, auction: Str) -> (Int, Text) {
+  last_line(run_command("approve example --on 2027-01-06 --unit {unit} --auction {auction}"))
+}
+
+test "only an approved auction exits with 0" with scenarios {
+  with_example(() => {
+    expect approval_of("A-101", "2027-01-13")
+      == (0, "APPROVED: auction on 2027-01-13, unless a payment comes in first")
+    expect approval_of("A-101", "2027-01-12")
+      == (1, "NOT APPROVED: auction on 2027-01-12: the earliest date is 2027-01-13")
+    expect approval_of("A-101", "2027-01-18")
+      == (1, "      rules/northland.txt:9: holidays 2027: 01-01, 01-18, 05-31, 11-25, 12-24")
+    expect approval_of("A-102", "2027-06-01")
+      == (1, "NOT APPROVED: auction on 2027-06-01: the unit isn't on the schedule")
+    expect approval_of("B-201", "2027-06-01")
+      == (1, "NOT APPROVED: auction on 2027-06-01: \"Default notice\" still has to be sent")
+    expect approval_of("C-301", "2027-06-01") == (1, "  rules/eastvale.txt: no such file or folder")
+
+    write_file("example/payments.csv", "unit,date,amount\nA-101,2027-01-08,480.00")
+    expect approval_of("A-101", "2027-01-13")
+      == (
+        1,
+        "NOT APPROVED: auction on 2027-01-13: a payment or notice is dated 2027-01-08, after "
+          + "2027-01-06. Ask again with --on 2027-01-08",
+      )
+  })
+}
+
 test "a reader that goes away ends the tool with 141" with scenarios {
   with_example(() => {
     process = start_command("schedule example --on 2027-01-06")

@@ -1,5 +1,6 @@
 // Words a unit's standing, with the lines of the rules behind each date.
 import printf
+import ./approval { Decision }
 import ./calendar { CalendarGap, Day, Wait, date_of, weekday_of }
 import ./eligibility { Start }
 import ./records { Unit }
@@ -158,4 +159,24 @@ fn closures(rules: Rules, first: Day, end: Int) -> List<Source> {
   }
 
   sources
+}
+
+pub fn verdict(unit: Unit, rules: Rules, decision: Decision, today: Day, auction: Day) -> Text {
+  var report = Report { file: rules_file(unit.jurisdiction) }
+  refusal = decision.refusal else {
+    report.add_line("APPROVED: auction on {date_of(auction)}, unless a payment comes in first")
+    return report.text
+  }
+
+  reason = match refusal {
+    :not_on_schedule => "the unit isn't on the schedule"
+    :notice_not_sent(name) => "\"{name}\" still has to be sent"
+    :before_earliest(earliest) => "the earliest date is {date_of(earliest)}"
+    :closed_day => "that isn't a business day"
+    :later_record(day) => "a payment or notice is dated {date_of(day)}, after {date_of(today)}. Ask again with --on {date_of(day)}"
+  }
+
+  report.add_line("NOT APPROVED: auction on {date_of(auction)}: {reason}")
+  if refusal is :closed_day { report.cite(closures(rules, auction, auction + 1)) }
+  report.text
 }

@@ -1,0 +1,78 @@
+// Decides whether an auction may be held on a date that the manager proposes.
+import ./calendar { Day, more_time_is_enough }
+import ./eligibility { may_start, owes_enough }
+import ./records { Unit }
+import ./rules { Rules }
+import ./schedule { is_permitted, is_waited_out }
+import ./standing { Standing, assess }
+
+pub type Refusal =
+  | not_on_schedule
+  | notice_not_sent(Text)
+  | before_earliest(Day)
+  | closed_day
+  // A payment or notice is dated after today, and no later than the auction. The standing leaves
+  // it out, and it might cancel the auction or put it off.
+  | later_record(Day)
+
+// The auction is approved if `refusal` is none.
+pub data Decision { standing: Standing, refusal: Refusal? }
+
+spec fn has_record_between(unit: Unit, today: Int, auction: Int) -> Bool {
+  (any paid in unit.account.payments { today < paid.day <= auction })
+    or any sending in unit.notices { today < sending.day <= auction }
+}
+
+pub fn decide(unit: Unit, rules: Rules, today: Day, auction: Day) -> Decision {
+  // An auction is approved exactly when it ends a permitted process whose notices have all gone
+  // out.
+  claim if succeeds {
+    (result.refusal is none)
+      == (result.standing is :scheduled(start, schedule)
+        and may_start(unit.account, rules, start.day, today)
+        and (every step in schedule.steps { step.is_done() })
+        and is_permitted(
+          rules,
+          unit.notices,
+          start.day,
+          today,
+          schedule.steps.map(step => step.day),
+          auction,
+        )
+        and not has_record_between(unit, today, auction))
+  }
+
+  // Nobody's goods are sold without every notice, or during the wait after any that's on file.
+  claim if succeeds and result.refusal is none {
+    every notice in rules.notices {
+      (any sending in unit.notices { sending.is_of(notice) and sending.day <= today })
+        and is_waited_out(rules, unit.notices, notice, auction, auction)
+    }
+  }
+
+  // Nobody's goods are sold if the payments on file leave too little overdue on the day.
+  claim if succeeds and result.refusal is none { owes_enough(unit.account, rules, auction) }
+
+  standing = assess(unit, rules, today)
+  proof more_time_is_enough(rules.calendar, rules.overdue)
+  Decision { refusal: refusal_of(unit, rules, standing, today, auction), standing }
+}
+
+fn refusal_of(unit: Unit, rules: Rules, standing: Standing, today: Day, auction: Day) -> Refusal? {
+  :scheduled(_, schedule) = standing else return :not_on_schedule
+  if schedule.steps.find_where(step => not step.is_done()) is some(position) {
+    return :notice_not_sent(rules.notices[position].name.written)
+  }
+
+  if auction < schedule.auction { return :before_earliest(schedule.auction) }
+  if not rules.calendar.is_open(auction) { return :closed_day }
+  if unit.account.payments.first_where(paid => today < paid.day <= auction) is some(paid) {
+    return :later_record(paid.day)
+  }
+
+  if unit.notices.first_where(sending => today < sending.day <= auction) is some(sending) {
+    return :later_record(sending.day)
+  }
+
+  none
+}

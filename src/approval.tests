@@ -1,0 +1,34 @@
+import ./helpers { entry, notified_unit, on, sample_rules, sending }
+
+fn refusal(unit: Unit, today: Str, auction: Str) -> Refusal? {
+  decide(unit, sample_rules(), on(today), on(auction)).refusal
+}
+
+test "an auction is approved from the day that the last wait has run out" {
+  expect refusal(notified_unit(), "2027-01-21", "2027-01-27") == :before_earliest(on("2027-01-28"))
+  expect refusal(notified_unit(), "2027-01-21", each("2027-01-28", "2027-06-01")) is none
+  expect refusal(notified_unit(), "2027-01-28", "2027-01-28") is none
+}
+
+test "it isn't approved for a closed day, a past day or a year without its holidays" {
+  expect refusal(notified_unit(), "2027-01-21", "2027-01-30") == :closed_day
+  expect refusal(notified_unit(), "2027-01-29", "2027-01-28") == :before_earliest(on("2027-01-29"))
+  expect refusal(notified_unit(), "2027-01-21", "2028-01-04") fails :unlisted_year(2028)
+}
+
+test "a notice that's only planned isn't enough" {
+  expect refusal(notified_unit(), "2027-01-19", "2027-06-01") == :notice_not_sent("Lien notice")
+}
+
+test "a payment stops the auction, even if an earlier date is asked about" {
+  unit = notified_unit([entry("2027-01-28", 150)])
+  expect refusal(unit, "2027-01-28", "2027-01-28") == :not_on_schedule
+  expect refusal(unit, "2027-01-21", "2027-01-28") == :later_record(on("2027-01-28"))
+}
+
+test "so does a notice that's sent again" {
+  var unit = notified_unit()
+  unit.notices.push(sending("2027-01-26", "Lien notice"))
+  expect refusal(unit, "2027-01-26", "2027-01-28") == :before_earliest(on("2027-02-03"))
+  expect refusal(unit, "2027-01-21", "2027-01-28") == :later_record(on("2027-01-26"))
+}
