@@ -1,5 +1,6 @@
 // These tests run the real main on a simulated machine, which holds a copy of example/.
 import server/scenarios { CommandResult, run_command, start_command, write_file }
+import ./model { Case, ModelDay, date }
 
 const example_files = embed "../example/"
 const example_rules = embed "../example/rules/"
@@ -123,5 +124,24 @@ test "a reader that goes away ends the tool with 141" with scenarios {
     process = start_command("schedule example --on 2027-01-06")
     process.close_output()
     expect process.wait_for_exit(1m) == 141
+  })
+}
+
+test "the dates and the verdicts match a model" (case: Case, delay: ModelDay) with scenarios {
+  set_time_limit(120s)
+  scenarios.run(main, autostart: false, () => {
+    for (name, text) in case.files() { write_file("f/{name}", text) }
+    for today in 0..=55 by 5 {
+      printed = run_command("schedule f --on {date(today)}")
+      expect printed.exit_code == 0
+      dated = printed.stdout.lines()
+        .filter(line => line.contains("wait through") or line.contains("auction"))
+      expect dated.map(line => Text(line)) == case.dated_lines(today)
+
+      verdict = run_command("approve f --on {date(today)} --unit U --auction {date(today + delay)}")
+      is_approved = case.approves(today, today + delay)
+      expect verdict.exit_code == if is_approved { 0 } else { 1 }
+      expect verdict.stdout.contains("\nAPPROVED") == is_approved
+    }
   })
 }
