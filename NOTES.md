@@ -25,3 +25,16 @@ SPEC.md leaves these open. Each is settled the way that gives the tenant more ti
 5. The auction date that's offered is the earliest that the rules permit.
 6. A unit whose rules are missing, incomplete or unreadable gets no dates. Nothing has a default.
 7. No payment is overlooked: a row that can't be read, or that names no known unit, stops the run.
+
+## Other rules that a user would notice
+- The names of units and notices match whatever their case. A jurisdiction is a file's name.
+- A negative amount is refused. A row of 0.00 is ignored, so it restarts nothing.
+- A credit is a payment, so it restarts the process wherever a partial payment does.
+- A notice that was sent on a closed day counts from that day.
+- A notice that the rules don't name stops the unit if it was sent during the present process, since
+  it may be a misspelled one. An older one is ignored.
+- A unit with no usable rules is reported as stopped even if it's paid up.
+- A rules file with a line that's wrong, unknown or repeated isn't used at all.
+- A unit that doesn't qualify yet gets the date on which it will, but no notices or auction date.
+- `approve` refuses a date before `--on`. It also refuses if a payment or notice is dated after
+  `--on` and no later than the auction, so asking about an earlier day can't get around one.
