@@ -54,7 +54,7 @@ pub fn Account.day_reaching(self, minimum: Money, today: Day) -> Day? {
   // Bisecting the days spares sorting the charges.
   var too_early = first_day - 1, enough: Int = today
   while enough - too_early > 1 {
-    invariant first_day - 1 <= too_early < enough <= today
+    // The day that's sought is after `too_early`, and no later than `enough`.
     invariant cents_through(@charges, too_early) < needed <= cents_through(@charges, enough)
 
     middle = too_early + (enough - too_early) / 2

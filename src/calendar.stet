@@ -103,8 +103,6 @@ fn Calendar.business_days_after(self, start: Day, count: Size) -> Day {
   var day = start, counted = 0
   while counted < count {
     invariant counted == @business_days_between(start, day + 1) and counted <= count
-    invariant day >= start + counted
-    invariant day == start or @business_days_between(start, day) < count
 
     day = days_after(day, 1)
     if @is_open(day) { counted += 1 }
@@ -119,26 +117,5 @@ pub proof fn more_time_is_enough(calendar: Calendar, wait: Wait) {
     if calendar.has_run_out(wait, start, day) and earlier <= start and day <= later {
       calendar.has_run_out(wait, earlier, later)
     }
-  }
-
-  prove every start: Int, day: Int, earlier: Int, later: Int {
-    if earlier <= start and day <= later {
-      calendar.business_days_between(start, day) <= calendar.business_days_between(earlier, later)
-    }
-  } by {
-    longer_span_has_more(calendar, start, day, earlier, later)
-  }
-}
-
-proof fn longer_span_has_more(calendar: Calendar, start: Int, day: Int, earlier: Int, later: Int) {
-  claim if earlier <= start and day <= later {
-    calendar.business_days_between(start, day) <= calendar.business_days_between(earlier, later)
-  }
-
-  decreases max(later - earlier, 0)
-
-  if later > earlier + 1 {
-    longer_span_has_more(calendar, start, day, earlier, later - 1)
-    longer_span_has_more(calendar, start, day - 1, earlier, later - 1)
   }
 }

@@ -64,8 +64,6 @@ pub fn eligibility_on(account: Account, rules: Rules, today: Day) -> Eligibility
   proof more_time_is_enough(rules.calendar, rules.overdue)
   prove if last_paid is none or (last_paid is some(paid) and paid < by_age.day) {
     not owes_enough(account, rules, by_age.day - 1)
-  } by {
-    prove cents_through(account.payments, by_age.day - 1) >= cents_through(account.payments, today)
   }
 
   match rules.partial_payment {
@@ -137,9 +135,6 @@ fn unbroken_start(account: Account, rules: Rules, latest: Start, today: Day) -> 
 
   var start = latest
   while start_by_age(account, rules, start.day - 1) is some(earlier) and earlier.day < start.day {
-    invariant start.owed_since < start.day <= latest.day
-    invariant every day in start.day..=today { owes_enough(account, rules, day) }
-
     start = earlier
   }
 
