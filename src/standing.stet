@@ -1,6 +1,6 @@
 // Where a unit stands on a given day.
 import ./calendar { Day }
-import ./eligibility { Start, eligibility_on, may_start }
+import ./eligibility { Start, eligibility_on, may_start, owes_enough }
 import ./records { Unit }
 import ./rules { Rules }
 import ./schedule { Schedule, Sending, is_permitted, is_waited_out, plan }
@@ -12,6 +12,14 @@ pub data UnknownNotice { sending: Sending }
 
 // Fails, with an UnknownNotice or a CalendarGap, if the rules don't cover the case.
 pub fn assess(unit: Unit, rules: Rules, today: Day) -> Standing {
+  // A unit is on the schedule exactly when enough is overdue, and any restarted wait is over.
+  claim if succeeds {
+    (result is :scheduled(_, _))
+      == (owes_enough(unit.account, rules, today)
+        and (rules.partial_payment != :restarts_everything
+          or may_start(unit.account, rules, today, today)))
+  }
+
   // An auction is only offered at the end of a process that the rules permit.
   claim if succeeds and result is :scheduled(start, schedule) {
     may_start(unit.account, rules, start.day, today)
