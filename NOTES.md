@@ -34,7 +34,8 @@ SPEC.md leaves these open. Each is settled the way that gives the tenant more ti
 - A notice that the rules don't name stops the unit if it was sent during the present process, since
   it may be a misspelled one. An older one is ignored.
 - A unit with no usable rules is reported as stopped even if it's paid up.
-- A rules file with a line that's wrong, unknown or repeated isn't used at all.
+- A rules file with a line that's wrong, unknown or repeated isn't used at all. A line break
+  other than LF or CR LF is wrong, even in a comment, since it could hide the next rule.
 - A unit that doesn't qualify yet gets the date on which it will, but no notices or auction date.
 - `approve` refuses a date before `--on`. It also refuses if a payment or notice is dated after
   `--on` and no later than the auction, so asking about an earlier day can't get around one.

@@ -63,9 +63,7 @@ pub fn parse(text: Str) -> Rules {
   var draft = Draft {}
   for index, line in text.trim_prefix("\u{feff}").lines() {
     source = Source { line: index + 1, text: unicode.trim(line) }
-    rule = unicode.trim(line.cut('#').0)
-    if rule.is_empty() { continue }
-    draft.add(rule, source) catch e {
+    draft.add_line(source) catch e {
       fail Unusable { problems: [Problem { line: source.line, message: e.message }] }
     }
   }
@@ -113,7 +111,15 @@ fn Draft.finish(self) -> Rules? {
   }
 }
 
-fn Draft.add(edit self, rule: Str, source: Source) {
+fn Draft.add_line(edit self, source: Source) {
+  // An editor may show what follows one of these as a line of its own, though it's in a comment.
+  if ["\r", "\u{85}", "\u{2028}", "\u{2029}"].any(ending => source.text.contains(ending)) {
+    fail BadLine { message: line_ending }
+  }
+
+  rule = unicode.trim(source.text.cut('#').0)
+  if rule.is_empty() { return }
+
   (name, some(value)) = rule.cut(':') else fail BadLine { message: "expected RULE: VALUE" }
   match plain(name).words().list() {
     ["minimum", "owed"] => set_once(edit @minimum, parse_minimum(plain(value)), source)
@@ -132,6 +138,7 @@ fn Draft.add(edit self, rule: Str, source: Source) {
 }
 
 const given_twice = "an earlier line already gives this rule"
+const line_ending = "a line has to end in LF or CR LF"
 const notice_layout = "expected a name and a wait, as in \"Lien notice, wait 14 days\""
 
 const holidays_layout =

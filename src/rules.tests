@@ -68,6 +68,7 @@ test "a line that's wrong or repeated spoils the file" {
     ("holidays 2029:", "\"\" isn't a day of 2029, written as MM-DD"),
     ("notice 4: Sale notice, wait 5 days", "expected notice 3 next"),
     ("notice 3: Sale notice", notice_layout),
+    ("notice 3: Sale notice, 5 days", notice_layout),
     ("notice 3: , wait 5 days", notice_layout),
     ("notice 3: LIEN NOTICE, wait 5 days", "an earlier notice has the same name"),
   )
@@ -88,4 +89,10 @@ test "a value that's unclear isn't guessed at" {
     "closed weekdays: monday, tuesday, wednesday, thursday, friday, saturday, sunday",
   )
   expect problems(line) is [Problem { line: some(1), .. }]
+}
+
+test "a notice can't be lost in the comment before it" {
+  ending = each("\r", "\u{85}", "\u{2028}", "\u{2029}")
+  expect problems("{complete}\n# Act s. 7{ending}notice 3: Sale notice, wait 30 days")
+    == [Problem { line: 11, message: line_ending }]
 }
