@@ -38,15 +38,19 @@ pub fn Account.last_payment_day(self, today: Day) -> Day? {
   @payments.filter(paid => paid.day <= today).map(paid => paid.day).max()
 }
 
-// Returns the due date of the charge that takes what's still unpaid on `today` up to `minimum`,
-// with payments going to the oldest charges first. It's none if less than that is owed.
+// Whether `due` is the due date of the charge that takes what's still unpaid on `today` up to
+// `minimum`, with payments going to the oldest charges first.
+pub spec fn Account.is_owed_since(self, minimum: Money, due: Int, today: Int) -> Bool {
+  needed = cents_through(@payments, today) + minimum.units
+  due <= today and cents_through(@charges, due - 1) < needed <= cents_through(@charges, due)
+}
+
+// Returns the day that `minimum` has been owed since, or none if less than that is owed.
 pub fn Account.day_reaching(self, minimum: Money, today: Day) -> Day? {
   require minimum > 0
   spec needed = cents_through(@payments, today) + minimum.units
   claim (result is none) == (cents_through(@charges, today) < needed)
-  claim if result is some(due) {
-    due <= today and cents_through(@charges, due - 1) < needed <= cents_through(@charges, due)
-  }
+  claim if result is some(due) { @is_owed_since(minimum, due, today) }
 
   paid = total_through(@payments, today)
   if total_through(@charges, today) - paid < minimum { return none }

@@ -59,64 +59,59 @@ pub fn eligibility_on(account: Account, rules: Rules, today: Day) -> Eligibility
       and not may_start(account, rules, start.day - 1, today)
   }
 
-  by_age = start_by_age(account, rules, today) else return :below_minimum
-  last_paid = account.last_payment_day(today)
   proof more_time_is_enough(rules.calendar, rules.overdue)
-  prove if last_paid is none or (last_paid is some(paid) and paid < by_age.day) {
-    not owes_enough(account, rules, by_age.day - 1)
+  owed_since = account.day_reaching(rules.minimum, today) else return :below_minimum
+  last_paid = account.last_payment_day(today)
+
+  // The wait from the due date isn't counted here, since it may be in a year that isn't listed.
+  if rules.partial_payment == :restarts_everything
+      and last_paid is some(paid)
+      and paid > owed_since {
+    start = Start {
+      day: rules.calendar.after_wait(rules.overdue, paid),
+      owed_since,
+      restarted_on: paid,
+    }
+
+    return if start.day > today { :too_recent(start) } else { :qualifies(start) }
   }
 
-  match rules.partial_payment {
-    :continues => {
-      if by_age.day > today { return :too_recent(by_age) }
-      :qualifies(unbroken_start(account, rules, by_age, today))
-    }
-    :restarts_notices => {
-      if by_age.day > today { return :too_recent(by_age) }
-      if last_paid is some(paid) and paid >= by_age.day {
-        return :qualifies(Start { ..by_age, day: days_after(paid, 1), restarted_on: paid })
-      }
-
-      :qualifies(by_age)
-    }
-    :restarts_everything => {
-      var start = by_age
-      if last_paid is some(paid) and paid > by_age.owed_since {
-        start = Start {
-          ..by_age,
-          day: rules.calendar.after_wait(rules.overdue, paid),
-          restarted_on: paid,
-        }
-      }
-
-      if start.day > today { :too_recent(start) } else { :qualifies(start) }
-    }
+  by_age = start_by_age(account, rules, owed_since, today)
+  if by_age.day > today { return :too_recent(by_age) }
+  if rules.partial_payment == :continues {
+    return :qualifies(unbroken_start(account, rules, by_age, today))
   }
+
+  if rules.partial_payment == :restarts_notices and last_paid is some(paid) and paid >= by_age.day {
+    return :qualifies(Start { ..by_age, day: days_after(paid, 1), restarted_on: paid })
+  }
+
+  prove not owes_enough(account, rules, by_age.day - 1)
+  :qualifies(by_age)
 }
 
 // Finds when the debt that's left on `today` became, or will become, old enough.
-fn start_by_age(account: Account, rules: Rules, today: Day) -> Start? {
-  claim if succeeds and result is none { not owes_enough(account, rules, today) }
-  claim if succeeds and result is some(start) {
-    rules.calendar.has_run_out(rules.overdue, start.owed_since, start.day)
-      and not rules.calendar.has_run_out(rules.overdue, start.owed_since, start.day - 1)
+fn start_by_age(account: Account, rules: Rules, owed_since: Day, today: Day) -> Start {
+  proved require account.is_owed_since(rules.minimum, owed_since, today)
+  claim if succeeds {
+    rules.calendar.has_run_out(rules.overdue, owed_since, result.day)
+      and not rules.calendar.has_run_out(rules.overdue, owed_since, result.day - 1)
   }
 
-  claim if succeeds and result is some(start) {
-    every day in start.day..=today { owes_enough(account, rules, day) }
+  claim if succeeds {
+    every day in result.day..=today { owes_enough(account, rules, day) }
   }
 
   // Earlier, it could only have been enough because less had been paid.
-  claim if succeeds and result is some(start) {
+  claim if succeeds {
     every day: Int {
-      if day < start.day
+      if day < result.day
           and cents_through(account.payments, day) >= cents_through(account.payments, today) {
         not owes_enough(account, rules, day)
       }
     }
   }
 
-  owed_since = try account.day_reaching(rules.minimum, today)
   proof more_time_is_enough(rules.calendar, rules.overdue)
   Start { day: rules.calendar.after_wait(rules.overdue, owed_since), owed_since }
 }
@@ -134,7 +129,9 @@ fn unbroken_start(account: Account, rules: Rules, latest: Start, today: Day) -> 
   }
 
   var start = latest
-  while start_by_age(account, rules, start.day - 1) is some(earlier) and earlier.day < start.day {
+  while account.day_reaching(rules.minimum, start.day - 1) is some(owed_since) {
+    earlier = start_by_age(account, rules, owed_since, start.day - 1)
+    if earlier.day >= start.day { break }
     start = earlier
   }
 

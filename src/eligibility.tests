@@ -1,5 +1,5 @@
 import ./account { Entry }
-import ./calendar { date_of }
+import ./calendar { Wait, date_of }
 import ./helpers { entry, on, sample_rules }
 
 // Rent of 100.00 is due in January, February and March, and is listed out of order.
@@ -44,4 +44,21 @@ test "the rules say what a partial payment restarts" {
 
 test "paying ahead covers later charges, and restarts nothing" {
   expect standing(any_policy(), [entry("2026-12-01", 200)], "2027-04-01") == "from 2027-03-12"
+}
+
+test "a payment that restarts everything leaves no need for the holidays of the years before it" {
+  rules = Rules {
+    ..sample_rules("restarts everything"),
+    overdue: Wait { days: 5, counting: :business_days },
+  }
+
+  charges = [entry("2025-06-01", 200)]
+  account = Account { charges, payments: [entry("2027-01-20", 10)] }
+  expect eligibility_on(account, rules, on("2027-02-01")) == :qualifies(Start {
+    day: on("2027-01-28"),
+    owed_since: on("2025-06-01"),
+    restarted_on: on("2027-01-20"),
+  })
+
+  expect eligibility_on(account, rules, on("2027-01-19")) fails :unlisted_year(2025)
 }
