@@ -116,10 +116,12 @@ fn start_by_age(account: Account, rules: Rules, owed_since: Day, today: Day) -> 
   Start { day: rules.calendar.after_wait(rules.overdue, owed_since), owed_since }
 }
 
-// Goes back past each payment that left the tenant still qualifying.
+// Goes back past each payment that left the tenant still qualifying. It ends at the debt as it
+// stood on the day before the process began, even if a later charge's wait ran out on the same day.
 fn unbroken_start(account: Account, rules: Rules, latest: Start, today: Day) -> Start {
   proved require every day in latest.day..=today { owes_enough(account, rules, day) }
-  proved require latest.day > latest.owed_since
+  proved require rules.calendar.has_run_out(rules.overdue, latest.owed_since, latest.day)
+  proved require not rules.calendar.has_run_out(rules.overdue, latest.owed_since, latest.day - 1)
   claim if succeeds {
     result.day <= latest.day and not owes_enough(account, rules, result.day - 1)
   }
@@ -128,12 +130,18 @@ fn unbroken_start(account: Account, rules: Rules, latest: Start, today: Day) -> 
     every day in result.day..=today { owes_enough(account, rules, day) }
   }
 
+  proof more_time_is_enough(rules.calendar, rules.overdue)
   var start = latest
-  while account.day_reaching(rules.minimum, start.day - 1) is some(owed_since) {
-    earlier = start_by_age(account, rules, owed_since, start.day - 1)
-    if earlier.day >= start.day { break }
-    start = earlier
+  while account.day_reaching(rules.minimum, start.day - 1) is some(earlier)
+      and earlier < start.owed_since {
+    invariant rules.calendar.has_run_out(rules.overdue, start.owed_since, start.day)
+    invariant not rules.calendar.has_run_out(rules.overdue, start.owed_since, start.day - 1)
+
+    start = start_by_age(account, rules, earlier, start.day - 1)
   }
+
+  prove cents_through(account.charges, start.owed_since - 1)
+    < cents_through(account.payments, start.day - 1) + rules.minimum.units
 
   start
 }

@@ -1,3 +1,4 @@
+import ./account { Account, Entry }
 import ./helpers { entry, notified_unit, on, sample_rules }
 import ./standing { assess }
 
@@ -51,4 +52,16 @@ test "a unit that's off the schedule has no auction date" {
 test "a name can't forge a line" {
   unit = Unit { name: "A\n  Earliest auction: now", jurisdiction: "north" }
   expect stopped(unit, [], on("2027-01-01")).lines().size == 2
+}
+
+// The first charge's wait ends on the same day as the second's, but only because of the holiday.
+test "a payment that leaves the start where it was leaves its reason and its rules too" {
+  rules = Rules { ..sample_rules(), overdue: Wait { days: 1, counting: :business_days } }
+  charges = [entry("2027-01-15", 100), entry("2027-01-18", 100)]
+  payments: List<Entry> = if each(false, true) { [entry("2027-01-25", 100)] } else { [] }
+  unit = Unit { name: "A-1", jurisdiction: "north", account: Account { charges, payments } }
+  today = on("2027-02-01")
+  lines = describe(unit, rules, assess(unit, rules, today), today).lines().map(line => Text(line))
+  expect lines[2] == "  Notices count from 2027-01-20: 100.00 or more unpaid since 2027-01-15"
+  expect lines[7] == "      rules/north.txt:7: holidays 2027: 01-18"
 }
