@@ -131,17 +131,21 @@ test "the dates and the verdicts match a model" (case: Case, delay: ModelDay) wi
   set_time_limit(120s)
   scenarios.run(main, autostart: false, () => {
     for (name, text) in case.files() { write_file("f/{name}", text) }
-    for today in 0..=55 by 5 {
+    for today in 0..=70 by 5 {
       printed = run_command("schedule f --on {date(today)}")
       expect printed.exit_code == 0
       dated = printed.stdout.lines()
         .filter(line => line.contains("wait through") or line.contains("auction"))
-      expect dated.map(line => Text(line)) == case.dated_lines(today)
+      expect dated.map(line => Text(line)) == case.units().flat_map(unit => unit.dated_lines(today))
 
-      verdict = run_command("approve f --on {date(today)} --unit U --auction {date(today + delay)}")
-      is_approved = case.approves(today, today + delay)
-      expect verdict.exit_code == if is_approved { 0 } else { 1 }
-      expect verdict.stdout.contains("\nAPPROVED") == is_approved
+      auction = today + delay
+      for unit in case.units() {
+        verdict =
+          run_command("approve f --on {date(today)} --unit {unit.name} --auction {date(auction)}")
+        is_approved = unit.approves(today, auction)
+        expect verdict.exit_code == if is_approved { 0 } else { 1 }
+        expect verdict.stdout.contains("\nAPPROVED") == is_approved
+      }
     }
   })
 }
