@@ -12,7 +12,7 @@ pub type Refusal =
   | before_earliest(Day)
   | closed_day
   // A payment or notice is dated after today, and no later than the auction. The standing leaves
-  // it out, and it might cancel the auction or put it off.
+  // it out, and it might cancel the auction or put it off. This is the day of the last one.
   | later_record(Day)
 
 // The auction is approved if `refusal` is none.
@@ -66,13 +66,17 @@ fn refusal_of(unit: Unit, rules: Rules, standing: Standing, today: Day, auction:
 
   if auction < schedule.auction { return :before_earliest(schedule.auction) }
   if not rules.calendar.is_open(auction) { return :closed_day }
-  if unit.account.payments.first_where(paid => today < paid.day <= auction) is some(paid) {
-    return :later_record(paid.day)
+  :later_record(try last_record_between(unit, today, auction))
+}
+
+fn last_record_between(unit: Unit, today: Day, auction: Day) -> Day? {
+  claim (result is not none) == has_record_between(unit, today, auction)
+
+  // Asking again on that day leaves nothing out.
+  claim if result is some(last) {
+    today < last <= auction and not has_record_between(unit, last, auction)
   }
 
-  if unit.notices.first_where(sending => today < sending.day <= auction) is some(sending) {
-    return :later_record(sending.day)
-  }
-
-  none
+  days = unit.account.payments.map(paid => paid.day) + unit.notices.map(sending => sending.day)
+  days.filter(day => today < day <= auction).max()
 }

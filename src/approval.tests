@@ -32,3 +32,10 @@ test "so does a notice that's sent again" {
   expect refusal(unit, "2027-01-26", "2027-01-28") == :before_earliest(on("2027-02-03"))
   expect refusal(unit, "2027-01-21", "2027-01-28") == :later_record(on("2027-01-26"))
 }
+
+test "the day to ask again on is that of the last record, whatever the order of the rows" {
+  (first, second) = each(("2027-01-22", "2027-01-27"), ("2027-01-27", "2027-01-22"))
+  var unit = notified_unit([entry(first, 1), entry(second, 1)])
+  unit.notices.push(sending("2027-01-25", "Lien notice"))
+  expect refusal(unit, "2027-01-21", "2027-01-28") == :later_record(on("2027-01-27"))
+}

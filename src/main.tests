@@ -127,24 +127,19 @@ test "a reader that goes away ends the tool with 141" with scenarios {
   })
 }
 
-test "the dates and the verdicts match a model" (case: Case, delay: ModelDay) with scenarios {
+test "all that both commands print matches a model" (case: Case, delay: ModelDay) with scenarios {
   set_time_limit(120s)
   scenarios.run(main, autostart: false, () => {
     for (name, text) in case.files() { write_file("f/{name}", text) }
     for today in 0..=70 by 5 {
       printed = run_command("schedule f --on {date(today)}")
-      expect printed.exit_code == 0
-      dated = printed.stdout.lines()
-        .filter(line => line.contains("wait through") or line.contains("auction"))
-      expect dated.map(line => Text(line)) == case.units().flat_map(unit => unit.dated_lines(today))
+      expect (printed.exit_code, printed.stdout) == case.schedule(today)
 
       auction = today + delay
       for unit in case.units() {
         verdict =
           run_command("approve f --on {date(today)} --unit {unit.name} --auction {date(auction)}")
-        is_approved = unit.approves(today, auction)
-        expect verdict.exit_code == if is_approved { 0 } else { 1 }
-        expect verdict.stdout.contains("\nAPPROVED") == is_approved
+        expect (verdict.exit_code, verdict.stdout) == unit.approve(today, auction)
       }
     }
   })

@@ -24,6 +24,9 @@ table Week  | words: Str {
   split     | "monday, friday"
 }
 
+// The years whose holidays the rules list. With `no_holidays`, they say that there are never any.
+type Years = both | only_old | only_new | no_holidays
+
 data ModelWait { length: Length, kind: Kind }
 type Waits = List<ModelWait> where 1 <= it.size <= 3
 
@@ -33,6 +36,7 @@ data Law {
   policy: Policy,
   waits: Waits,
   week: Week,
+  years: Years,
   holidays: [ModelDay; 4],  // halved
 }
 
@@ -40,7 +44,14 @@ type Place = Int where 0 <= it <= 1
 type Rows = List<(ModelDay, Amount)> where it.size <= 5
 type Sendings = List<ModelDay> where it.size <= 3
 
-data Tenant { place: Place, charges: [(ModelDay, Amount); 5], payments: Rows, sent: [Sendings; 3] }
+data Tenant {
+  place: Place,
+  charges: [(ModelDay, Amount); 5],
+  payments: Rows,
+  sent: [Sendings; 3],
+  reminded: ModelDay?,  // when a notice was sent that no rule names
+}
+
 type Tenants = List<Tenant> where 1 <= it.size <= 3
 
 pub data Case { laws: [Law; 2], tenants: Tenants }
@@ -79,8 +90,15 @@ fn ModelWait.words(self) -> Text {
 
 fn Law.minimum_cents(self) -> Int { @minimum.cents + 1 }
 
+fn Law.lacks(self, year: Int) -> Bool {
+  @years == if year == 2026 { Years.only_new } else { Years.only_old }
+}
+
 // They're spread over twice as many days as the charges, to reach the later waits too.
-fn Law.days_off(self) -> List<Int> { @holidays.map(day => 2 * day + day % 3 % 2) }
+fn Law.days_off(self) -> List<Int> {
+  if @years == :no_holidays { return [] }
+  @holidays.map(day => 2 * day + day % 3 % 2).filter(day => not @lacks(year_of(day)))
+}
 
 fn Law.holiday_line(self, year: Int) -> Text {
   dates = @days_off().filter(day => year_of(day) == year).map(day => Text(date(day)[5..]))
@@ -97,7 +115,9 @@ fn Law.lines(self) -> List<Text> {
     lines.push("notice {number + 1}: N{number}, wait {wait.words()}")
   }
 
-  lines + ["closed weekdays: {@week.words}", @holiday_line(2026), @holiday_line(2027)]
+  lines.push("closed weekdays: {@week.words}")
+  if @years == :no_holidays { return lines + ["holidays: none"] }
+  lines + [2026, 2027].filter(year => not @lacks(year)).map(year => @holiday_line(year))
 }
 
 // Later notices lean toward later days, or few cases would get as far as an approval.
@@ -108,6 +128,7 @@ fn Unit.sent_days(self, number: Int) -> List<Int> {
 fn Unit.all_sent_days(self) -> List<Int> {
   var days = List<Int>()
   for number in 0..@law.waits.size { days += @sent_days(number) }
+  if @tenant.reminded is some(day) { days.push(day) }
   days
 }
 
@@ -135,6 +156,8 @@ pub fn Case.files(self) -> List<(Text, Text)> {
     for number in 0..unit.law.waits.size {
       for day in unit.sent_days(number) { notices.push((unit.name, day, "n{number}")) }
     }
+
+    if unit.tenant.reminded is some(day) { notices.push((unit.name, day, "Reminder")) }
   }
 
   [
@@ -216,27 +239,200 @@ fn Unit.steps(self, start: Int, today: Int) -> List<ModelStep> {
   steps + [ModelStep { allowed, day: @law.next_open(max(allowed, today)), is_sent: false }]
 }
 
-// Returns the lines of the report that give a notice's date or the auction's.
-pub fn Unit.dated_lines(self, today: Int) -> List<Text> {
-  start = @start(today) else return []
-  steps = @steps(start, today)
-  var lines = List<Text>()
-  for number, step in steps[..@law.waits.size] {
-    action = if step.is_sent { "sent" } else { "SEND" }
-    through = date(steps[number + 1].allowed - 1)
-    lines.push("  N{number}: {action} on {date(step.day)}, wait through {through}")
+// Returns the due date of the charge that takes what's unpaid on `today` up to the minimum.
+fn Unit.owed_since(self, today: Int) -> Int? {
+  var unpaid = -total_by(@tenant.payments, today)
+  for (due, amount) in @tenant.charges.sorted_by(row => row.0) {
+    unpaid += amount.cents
+    if due <= today and unpaid >= @law.minimum_cents() { return due }
   }
 
-  is_ready = steps.count(step => step.is_sent) == @law.waits.size
-  condition = if is_ready { "" } else { ", if the notices are sent on those dates" }
-  lines + ["  Earliest auction: {date(steps[@law.waits.size].day)}{condition}"]
+  none
 }
 
-pub fn Unit.approves(self, today: Int, auction: Int) -> Bool {
-  start = @start(today) else return false
+fn total_by(rows: [(ModelDay, Amount)], today: Int) -> Int {
+  rows.filter(row => row.0 <= today).sum(row => row.1.cents)
+}
+
+// Returns the first day on which the tenant would qualify if nothing more were paid.
+fn Unit.qualifies_on(self, today: Int) -> Int {
+  payments = @tenant.payments.filter(row => row.0 <= today)
+  unit = Unit { ..self, tenant: Tenant { ..@tenant, payments } }
+  var day = today
+  while not unit.qualifies(day) { day += 1 }
+  day
+}
+
+fn days_from(first: Int, last: Int) -> List<Int> {
+  List.filled_by(max(last + 1 - first, 0), at => first + at)
+}
+
+// Returns the days of a wait on which it matters whether the office is open.
+fn Law.days_checked(self, wait: ModelWait, start: Int) -> List<Int> {
+  match wait.kind {
+    :plain => []
+    :business => days_from(start + 1, @last_day_of(wait, start))
+    :extended => days_from(start + wait.length, @last_day_of(wait, start))
+  }
+}
+
+// The unit is stopped.
+data Stop { reason: Text }
+
+fn Unit.need_holidays(self, days: [Int]) {
+  if days.first_where(day => @law.lacks(year_of(day))) is some(day) {
+    fail Stop { reason: "no rule for \"holidays {year_of(day)}\"" }
+  }
+}
+
+// Quotes the rules that begin with one of `names`, and those that close one of `days`.
+fn Unit.quote(self, names: List<Text>, days: [Int]) -> Text {
+  @need_holidays(days)
+  closing = days.filter(day => not @law.is_open(day)).map(day => {
+    if @law.is_closed_weekday(day) { "closed" } else { "holidays {year_of(day)}" }
+  })
+
+  var text = ""
+  for index, line in @law.lines() {
+    if (names + closing).any(name => line.starts_with(name)) {
+      text.add("      rules/place{@tenant.place}.txt:{index + 1}: {line}\n")
+    }
+  }
+
+  text
+}
+
+fn Unit.heading(self, standing: Str, today: Int) -> Text {
+  balance = total_by(@tenant.charges, today) - total_by(@tenant.payments, today)
+  var text = "Unit {@name}: {standing}\n  Balance {money(balance)}"
+  if @last_paid(today) is some(day) { text.add(", last paid on {date(day)}") }
+  text.add("\n")
+
+  later = (@paid_days() + @all_sent_days()).count(day => day > today)
+  records = if later == 1 { "payment or notice" } else { "payments or notices" }
+  if later > 0 {
+    text.add("  Not counted: {later} {records} dated after {date(today)}\n")
+  }
+
+  text
+}
+
+fn Unit.last_paid(self, today: Int) -> Int? { @paid_days().filter(day => day <= today).max() }
+
+// Explains a process that began, or will begin, on `start`.
+fn Unit.start_lines(self, lead: Str, start: Int, today: Int) -> Text {
+  names: List<Text> = ["minimum", "overdue", "partial"]
+  since = @owed_since(min(start - 1, today)) else 0
+  if @last_paid(today) is some(paid) {
+    restarted = "  {lead} {date(start)}: the payment on {date(paid)} restarted the process\n"
+    if @law.policy == :everything and paid > since {
+      return restarted + @quote(names, @law.days_checked(@law.overdue, paid))
+    }
+
+    if @law.policy == :notices and @qualifies(paid) { return restarted + @quote(names, []) }
+  }
+
+  "  {lead} {date(start)}: {money(@law.minimum_cents())} or more unpaid since {date(since)}\n"
+    + @quote(names, @law.days_checked(@law.overdue, since))
+}
+
+fn Unit.schedule_lines(self, start: Int, today: Int) -> Text {
+  if @tenant.reminded is some(day) and start <= day <= today {
+    fail Stop { reason: "no rule for \"Reminder\", sent on {date(day)}" }
+  }
+
   steps = @steps(start, today)
-  steps.count(step => step.is_sent) == @law.waits.size
-    and auction >= steps[@law.waits.size].day
-    and @law.is_open(auction)
-    and not (@paid_days() + @all_sent_days()).any(day => today < day <= auction)
+  var text = ""
+  for number, wait in @law.waits {
+    step = steps[number]
+    action = if step.is_sent { "sent" } else { "SEND" }
+    through = date(@law.last_day_of(wait, step.day))
+    text.add("  N{number}: {action} on {date(step.day)}, wait through {through}\n")
+    if not step.is_sent and @sent_days(number).filter(day => day <= today).max() is some(early) {
+      allowed = date(step.allowed)
+      text.add("    The one sent on {date(early)} doesn't count, since it came before {allowed}\n")
+    }
+
+    searched = if step.is_sent { [] } else { days_from(max(step.allowed, today), step.day) }
+    text.add(@quote(["notice {number + 1}"], searched + @law.days_checked(wait, step.day)))
+  }
+
+  auction = steps[@law.waits.size]
+  is_ready = steps.count(step => step.is_sent) == @law.waits.size
+  condition = if is_ready { "" } else { ", if the notices are sent on those dates" }
+  text
+    + "  Earliest auction: {date(auction.day)}{condition}\n"
+    + @quote(["notice {@law.waits.size}"], days_from(max(auction.allowed, today), auction.day))
+}
+
+fn Unit.report(self, today: Int) -> Text {
+  since = @owed_since(today) else {
+    is_paid_up = total_by(@tenant.payments, today) >= total_by(@tenant.charges, today)
+    standing = if is_paid_up { "paid up" } else { "owes too little to qualify" }
+    return @heading(standing, today) + @quote(["minimum"], [])
+  }
+
+  // Whether the debt is old enough today has to be known, unless a payment restarted that wait.
+  if not (@law.policy == :everything and (@last_paid(today) else since) > since) {
+    @need_holidays(@law.days_checked(@law.overdue, since))
+  }
+
+  start = @start(today) else return @heading("doesn't qualify yet", today)
+    + @start_lines("Unless more is paid, qualifies on", @qualifies_on(today), today)
+
+  @heading("ON THE SCHEDULE", today)
+    + @start_lines("Notices count from", start, today)
+    + @schedule_lines(start, today)
+}
+
+fn Unit.stopped(self, stop: Stop, today: Int) -> Text {
+  @heading("STOPPED, for lack of rules", today)
+    + "  rules/place{@tenant.place}.txt: {stop.reason}\n"
+}
+
+// Returns the exit code and the output of `schedule`.
+pub fn Case.schedule(self, today: Int) -> (Int, Text) {
+  var code = 0, text = "Standing on {date(today)}\n"
+  for unit in @units() {
+    section = unit.report(today) catch e {
+      code = 1
+      unit.stopped(e, today)
+    }
+
+    text.add("\n{section}")
+  }
+
+  (code, text)
+}
+
+// Returns why the auction isn't approved, with any rules that are quoted for it.
+fn Unit.refusal(self, today: Int, auction: Int) -> Text? {
+  start = @start(today) else return "the unit isn't on the schedule\n"
+  steps = @steps(start, today)
+  for number in 0..@law.waits.size {
+    if not steps[number].is_sent { return "\"N{number}\" still has to be sent\n" }
+  }
+
+  earliest = steps[@law.waits.size].day
+  if auction < earliest { return "the earliest date is {date(earliest)}\n" }
+  closing = @quote([], [auction])
+  if not @law.is_open(auction) { return "that isn't a business day\n{closing}" }
+
+  later = try (@paid_days() + @all_sent_days()).filter(day => today < day <= auction).max()
+  "a payment or notice is dated {date(later)}, after {date(today)}. "
+    + "Ask again with --on {date(later)}\n"
+}
+
+// Returns the exit code and the output of `approve`.
+pub fn Unit.approve(self, today: Int, auction: Int) -> (Int, Text) {
+  title = "Standing on {date(today)}\n\n"
+  (report, refusal) = (@report(today), @refusal(today, auction)) catch e {
+    return (1, title + @stopped(e, today))
+  }
+
+  if refusal is some(reason) {
+    return (1, "{title}{report}\nNOT APPROVED: auction on {date(auction)}: {reason}")
+  }
+
+  (0, "{title}{report}\nAPPROVED: auction on {date(auction)}, unless a payment comes in first\n")
 }
