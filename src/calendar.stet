@@ -4,13 +4,19 @@ import time
 pub type Day = time.DayNumber
 
 pub const first_day = -719_528  // 0000-01-01
-const last_day = 2_932_896      // 9999-12-31
+pub const last_day = 2_932_896  // 9999-12-31
 
 pub fn date_of(day: Day) -> time.Date { time.Date.from_day_number(day) }
 
 pub type Weekday = monday | tuesday | wednesday | thursday | friday | saturday | sunday
 
-pub fn weekday_of(day: Day) -> Weekday { Weekday.all[date_of(day).weekday() - 1] }
+pub fn weekday_of(day: Day) -> Weekday {
+  // Day 0, January 1, 1970, was a Thursday.
+  claim Int(result) == (day + 3).floor_mod(7)
+
+  proof time.date_round_trip_from_day(day)
+  Weekday.all[date_of(day).weekday() - 1]
+}
 
 pub type Counting =
   | every_day
@@ -53,6 +59,50 @@ pub spec fn Calendar.has_run_out(self, wait: Wait, start: Int, day: Int) -> Bool
   }
 }
 
+// Whether `day` is the first on which the wait has run out.
+pub spec fn Calendar.runs_out_on(self, wait: Wait, start: Int, day: Int) -> Bool {
+  @has_run_out(wait, start, day) and not @has_run_out(wait, start, day - 1)
+}
+
+// Whether the calendar says if `day` is a holiday.
+pub spec fn Calendar.knows(self, day: Int) -> Bool {
+  first_day <= day <= last_day
+    and not (@listed_years is some(years) and not years.has(date_of(day).year))
+}
+
+// Whether it knows each day that could lengthen a wait from `start`, until that's over on `over`.
+pub spec fn Calendar.knows_wait(self, wait: Wait, start: Int, over: Int) -> Bool {
+  match wait.counting {
+    :every_day => true
+    :business_days => every day in start + 1..over { @knows(day) }
+    :ending_on_business_day => every day in start + wait.days..over { @knows(day) }
+  }
+}
+
+// Whether the calendar says enough to tell when the wait ends.
+pub spec fn Calendar.can_count(self, wait: Wait, start: Int) -> Bool {
+  any over in start..=last_day {
+    @has_run_out(wait, start, over) and @knows_wait(wait, start, over)
+  }
+}
+
+// Whether `day` is the first business day on or after `earliest`, with no unknown day on the way.
+pub spec fn Calendar.next_opens_on(self, earliest: Int, day: Int) -> Bool {
+  day >= earliest
+    and @knows(day)
+    and @is_business_day(day)
+    and every closed in earliest..day { @knows(closed) and not @is_business_day(closed) }
+}
+
+// Whether `other` could be this calendar, with the holidays of more years listed.
+pub spec fn Calendar.allows(self, other: Calendar) -> Bool {
+  every day in first_day..=last_day {
+    if @knows(day) {
+      other.knows(day) and other.is_business_day(day) == @is_business_day(day)
+    }
+  }
+}
+
 // Fails for a year whose holidays weren't listed, since any of its days might be one.
 pub fn Calendar.is_open(self, day: Day) -> Bool {
   claim if succeeds { result == @is_business_day(day) }
@@ -74,8 +124,19 @@ pub fn Calendar.first_business_day(self, earliest: Day) -> Day {
     every day in earliest..result { not @is_business_day(day) }
   }
 
+  // It fails exactly when it would have to guess about a day.
+  claim if succeeds { @next_opens_on(earliest, result) }
+  claim every open: Day {
+    if @next_opens_on(earliest, open) { succeeds }
+  }
+
   var day = earliest
-  while not @is_open(day) { day = days_after(day, 1) }
+  while not @is_open(day) {
+    invariant every closed in earliest..day { @knows(closed) and not @is_business_day(closed) }
+
+    day = days_after(day, 1)
+  }
+
   day
 }
 
@@ -84,6 +145,11 @@ pub fn Calendar.after_wait(self, wait: Wait, start: Day) -> Day {
   claim if succeeds { @has_run_out(wait, start, result) }
   claim if succeeds { not @has_run_out(wait, start, result - 1) }
 
+  // It fails exactly when it would have to guess about a day.
+  claim if succeeds { @knows_wait(wait, start, result) }
+  claim succeeds == @can_count(wait, start)
+
+  proof more_time_is_enough(self, wait)
   last = match wait.counting {
     :every_day => days_after(start, wait.days)
     :business_days => @business_days_after(start, wait.days)
@@ -100,9 +166,24 @@ fn Calendar.business_days_after(self, start: Day, count: Size) -> Day {
     result == start or @business_days_between(start, result) < count
   }
 
+  claim if succeeds {
+    every day in start + 1..=result { @knows(day) }
+  }
+
+  claim every over: Day {
+    if @business_days_between(start, over) >= count
+        and (every day in start + 1..over { @knows(day) }) {
+      succeeds
+    }
+  }
+
   var day = start, counted = 0
   while counted < count {
     invariant counted == @business_days_between(start, day + 1) and counted <= count
+    invariant every earlier in start + 1..=day { @knows(earlier) }
+    invariant every over: Day {
+      if over <= day + 1 { @business_days_between(start, over) <= counted }
+    }
 
     day = days_after(day, 1)
     if @is_open(day) { counted += 1 }
@@ -118,4 +199,28 @@ pub proof fn more_time_is_enough(calendar: Calendar, wait: Wait) {
       calendar.has_run_out(wait, earlier, later)
     }
   }
+}
+
+// A wait over known days ends on the same day, whatever the other years' holidays turn out to be.
+pub proof fn known_wait_stands(calendar: Calendar, wait: Wait, start: Int, over: Int) {
+  require calendar.runs_out_on(wait, start, over), calendar.knows_wait(wait, start, over)
+
+  claim every other: Calendar {
+    if calendar.allows(other) { other.runs_out_on(wait, start, over) }
+  }
+
+  prove every other: Calendar {
+    if calendar.allows(other) { other.runs_out_on(wait, start, over) }
+  } by {
+    if wait.counting == :business_days {
+      known_days_count_alike(calendar, other, start, over)
+      known_days_count_alike(calendar, other, start, over - 1)
+    }
+  }
+}
+
+proof fn known_days_count_alike(calendar: Calendar, other: Calendar, start: Int, end: Int) {
+  require calendar.allows(other), every day in start + 1..end { calendar.knows(day) }
+
+  claim other.business_days_between(start, end) == calendar.business_days_between(start, end)
 }
