@@ -110,7 +110,7 @@ fn Report.add_start(edit self, lead: Str, rules: Rules, start: Start) {
 fn Report.add_schedule(edit self, rules: Rules, schedule: Schedule, today: Day) {
   for position, step in schedule.steps {
     notice = rules.notices[position]
-    wait_over = schedule.steps.get(position + 1)?.allowed_from else schedule.auction_allowed_from
+    wait_over = schedule.allowed_from(position + 1)
     action = if step.is_done() { "sent on" } else { "SEND on" }
     @say(
       "{notice.name.written}: {action} {date_of(step.day)}, wait through {date_of(wait_over - 1)}"

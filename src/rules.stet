@@ -40,6 +40,15 @@ pub data Rules {
   sources: Sources,
 } where minimum > 0 and notices.size > 0
 
+// Whether `fuller` could be these rules, with the holidays of more years listed.
+pub spec fn Rules.allows(self, fuller: Rules) -> Bool {
+  fuller.minimum == @minimum
+    and fuller.overdue == @overdue
+    and fuller.partial_payment == @partial_payment
+    and fuller.notices == @notices
+    and @calendar.allows(fuller.calendar)
+}
+
 // `line` is none for a rule that isn't there.
 pub data Problem { line: Int?, message: Text }
 pub data Unusable { problems: List<Problem> }

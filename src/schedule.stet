@@ -1,5 +1,5 @@
 // Dates each notice, sent or not, and the auction that follows them.
-import ./calendar { Day }
+import ./calendar { Day, known_wait_stands, more_time_is_enough }
 import ./rules { Notice, NoticeName, Rules }
 
 pub data Sending { name: NoticeName, day: Day }
@@ -16,6 +16,11 @@ pub fn Step.is_done(self) -> Bool { @last_sent == @day }
 
 // It has a step for each of the rules' notices.
 pub data Schedule { steps: List<Step>, auction_allowed_from: Day, auction: Day }
+
+// The auction is the step after the last notice.
+pub fn Schedule.allowed_from(self, position: Size) -> Day {
+  if position < @steps.size { @steps[position].allowed_from } else { @auction_allowed_from }
+}
 
 pub spec fn is_latest_sending(sent: [Sending], notice: Notice, day: Int, today: Int) -> Bool {
   day <= today
@@ -69,6 +74,61 @@ pub spec fn is_waited_out(
   }
 }
 
+// Whether `step` has the notice's latest sending, and is dated by it if it wasn't too early, or
+// else on the first business day that's left.
+spec fn is_dated(rules: Rules, sent: [Sending], notice: Notice, today: Int, step: Step) -> Bool {
+  has_latest = if step.last_sent is some(day) {
+    is_latest_sending(sent, notice, day, today)
+  } else {
+    every one in sent { not one.is_of(notice) or one.day > today }
+  }
+
+  has_latest
+    and if step.last_sent is some(day) and day >= step.allowed_from {
+      step.day == day
+    } else {
+      rules.calendar.next_opens_on(max(step.allowed_from, today), step.day)
+    }
+}
+
+// Whether `step` is dated as it should be, and is followed by a wait that's known to end on `over`.
+spec fn is_step(
+  rules: Rules,
+  sent: [Sending],
+  notice: Notice,
+  today: Int,
+  step: Step,
+  over: Int,
+) -> Bool {
+  is_dated(rules, sent, notice, today, step)
+    and rules.calendar.runs_out_on(notice.wait, step.day, over)
+    and rules.calendar.knows_wait(notice.wait, step.day, over)
+}
+
+// Whether every date in `schedule` is the first that the rules permit, with no guess about a day
+// in an unlisted year.
+pub spec fn is_known_plan(
+  rules: Rules,
+  sent: [Sending],
+  start: Int,
+  today: Int,
+  schedule: Schedule,
+) -> Bool {
+  schedule.steps.size == rules.notices.size
+    and schedule.allowed_from(0) == start
+    and (every position, step in schedule.steps {
+      is_step(
+        rules,
+        sent,
+        rules.notices[position],
+        today,
+        step,
+        schedule.allowed_from(position + 1),
+      )
+    })
+    and rules.calendar.next_opens_on(max(schedule.auction_allowed_from, today), schedule.auction)
+}
+
 fn latest_sending(sent: [Sending], notice: Notice, today: Day) -> Day? {
   claim if result is some(day) { is_latest_sending(sent, notice, day, today) }
   claim if result is none {
@@ -105,6 +165,12 @@ pub fn plan(rules: Rules, sent: [Sending], start: Day, today: Day) -> Schedule {
     every notice in rules.notices { is_waited_out(rules, sent, notice, today, result.auction) }
   }
 
+  // It fails exactly when a date would rest on a day that the calendar doesn't know.
+  claim if succeeds { is_known_plan(rules, sent, start, today, result) }
+  claim every known: Schedule {
+    if is_known_plan(rules, sent, start, today, known) { succeeds }
+  }
+
   var steps = List<Step>(), allowed_from = start
   for position, notice in rules.notices {
     spec planned = steps.map(step => step.day)
@@ -132,16 +198,84 @@ pub fn plan(rules: Rules, sent: [Sending], start: Day, today: Day) -> Schedule {
       is_waited_out(rules, sent, rules.notices[at], today, allowed_from)
     }
 
+    invariant start == if steps.size > 0 { steps[0].allowed_from } else { allowed_from }
+    invariant every at, step in steps {
+      over = if at + 1 < steps.size { steps[at + 1].allowed_from } else { allowed_from }
+      is_step(rules, sent, rules.notices[at], today, step, over)
+    }
+
+    invariant every known: Schedule {
+      if is_known_plan(rules, sent, start, today, known) {
+        known.allowed_from(position) == allowed_from
+      }
+    }
+
+    proof more_time_is_enough(rules.calendar, notice.wait)
     step = plan_notice(rules, latest_sending(sent, notice, today), allowed_from, today)
     allowed_from = rules.calendar.after_wait(notice.wait, step.day)
     steps.push(step)
   }
 
   auction = rules.calendar.first_business_day(max(allowed_from, today))
+  prove every notice in rules.notices { is_waited_out(rules, sent, notice, today, auction) } by {
+    prove is_waited_out(rules, sent, notice, today, allowed_from)
+    more_time_is_enough(rules.calendar, notice.wait)
+  }
+
   Schedule { steps, auction_allowed_from: allowed_from, auction }
 }
 
 fn plan_notice(rules: Rules, last_sent: Day?, allowed_from: Day, today: Day) -> Step {
   if last_sent is some(day) and day >= allowed_from { return Step { allowed_from, last_sent, day } }
   Step { allowed_from, last_sent, day: rules.calendar.first_business_day(max(allowed_from, today)) }
+}
+
+// No date in a known plan moves, whatever the other years' holidays turn out to be.
+pub proof fn known_plan_stands(
+  rules: Rules,
+  sent: [Sending],
+  start: Int,
+  today: Int,
+  schedule: Schedule,
+) {
+  require is_known_plan(rules, sent, start, today, schedule)
+
+  claim every fuller: Rules {
+    if rules.allows(fuller) { is_known_plan(fuller, sent, start, today, schedule) }
+  }
+
+  claim every fuller: Rules {
+    if rules.allows(fuller) {
+      is_permitted(
+        fuller,
+        sent,
+        start,
+        today,
+        schedule.steps.map(step => step.day),
+        schedule.auction,
+      )
+    }
+  }
+
+  prove every position, step in schedule.steps {
+    every fuller: Rules {
+      if rules.allows(fuller) {
+        is_step(
+          fuller,
+          sent,
+          rules.notices[position],
+          today,
+          step,
+          schedule.allowed_from(position + 1),
+        )
+      }
+    }
+  } by {
+    known_wait_stands(
+      rules.calendar,
+      rules.notices[position].wait,
+      step.day,
+      schedule.allowed_from(position + 1),
+    )
+  }
 }
