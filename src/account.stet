@@ -26,11 +26,14 @@ pub fn Account.balance(self, today: Day) -> Money {
   total_through(@charges, today) - total_through(@payments, today)
 }
 
-pub fn Account.last_payment_day(self, today: Day) -> Day? {
-  claim if result is some(last) {
-    last <= today and any paid in @payments { paid.day == last }
-  }
+pub spec fn Account.is_last_payment_day(self, last: Int, today: Int) -> Bool {
+  last <= today
+    and (any paid in @payments { paid.day == last })
+    and every paid in @payments { not (last < paid.day <= today) }
+}
 
+pub fn Account.last_payment_day(self, today: Day) -> Day? {
+  claim if result is some(last) { @is_last_payment_day(last, today) }
   claim every paid in @payments {
     paid.day > today or (result is some(last) and paid.day <= last)
   }

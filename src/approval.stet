@@ -4,7 +4,7 @@ import ./eligibility { may_start, owes_enough }
 import ./records { Unit }
 import ./rules { Rules }
 import ./schedule { is_permitted, is_waited_out }
-import ./standing { Standing, assess }
+import ./standing { Standing, assess, is_standing }
 
 pub type Refusal =
   | not_on_schedule
@@ -24,6 +24,9 @@ spec fn has_record_between(unit: Unit, today: Int, auction: Int) -> Bool {
 }
 
 pub fn decide(unit: Unit, rules: Rules, today: Day, auction: Day) -> Decision {
+  // Without this, the next claim would let it refuse everything.
+  claim if succeeds { is_standing(unit, rules, today, result.standing) }
+
   // An auction is approved exactly when it ends a permitted process whose notices have all gone
   // out.
   claim if succeeds {

@@ -15,15 +15,15 @@ pub type Eligibility =
   | too_recent(Start)  // It will start then, unless more is paid.
   | qualifies(Start)
 
-// What's left of the charges that are overdue for long enough, once all payments have gone to them.
-spec fn overdue_cents(account: Account, rules: Rules, day: Int) -> Int {
+// Adds up the charges that are overdue for long enough, whether or not they've been paid.
+spec fn aged_cents(account: Account, rules: Rules, day: Int) -> Int {
   account.charges.sum(charge => {
     if rules.calendar.has_run_out(rules.overdue, charge.day, day) { charge.amount.units } else { 0 }
-  }) - cents_through(account.payments, day)
+  })
 }
 
 pub spec fn owes_enough(account: Account, rules: Rules, day: Int) -> Bool {
-  overdue_cents(account, rules, day) >= rules.minimum.units
+  aged_cents(account, rules, day) - cents_through(account.payments, day) >= rules.minimum.units
 }
 
 // Whether a payment on `paid` leaves standing a process that starts on `start`.
@@ -43,6 +43,48 @@ pub spec fn may_start(account: Account, rules: Rules, start: Int, today: Int) ->
     }
 }
 
+// Whether the tenant would qualify on `day`, if nothing were paid after `today`.
+pub spec fn would_qualify(account: Account, rules: Rules, today: Int, day: Int) -> Bool {
+  aged_cents(account, rules, day) - cents_through(account.payments, today) >= rules.minimum.units
+    and (rules.partial_payment != :restarts_everything or every paid in account.payments {
+      paid.day > today or survives_payment(rules, paid.day, day)
+    })
+}
+
+pub spec fn has_minimum_balance(account: Account, rules: Rules, day: Int) -> Bool {
+  cents_through(account.charges, day) - cents_through(account.payments, day) >= rules.minimum.units
+}
+
+// Whether the reason that `start` gives is true, and leads to its day.
+pub spec fn is_explained(account: Account, rules: Rules, today: Int, start: Start) -> Bool {
+  if start.restarted_on is some(last) {
+    return account.is_last_payment_day(last, today)
+      and survives_payment(rules, last, start.day)
+      and not survives_payment(rules, last, start.day - 1)
+  }
+
+  account.is_owed_since(rules.minimum, start.owed_since, min(start.day - 1, today))
+    and rules.calendar.runs_out_on(rules.overdue, start.owed_since, start.day)
+    and every day in start.owed_since..=today { has_minimum_balance(account, rules, day) }
+}
+
+// Whether the tenant owes enough but doesn't qualify yet, and first will on `start`'s day.
+pub spec fn will_start(account: Account, rules: Rules, today: Int, start: Start) -> Bool {
+  has_minimum_balance(account, rules, today)
+    and start.day > today
+    and would_qualify(account, rules, today, start.day)
+    and (every day in today..start.day { not would_qualify(account, rules, today, day) })
+    and is_explained(account, rules, today, start)
+}
+
+// Whether the tenant qualifies, in a process that may start on `start`'s day and no earlier.
+pub spec fn has_started(account: Account, rules: Rules, today: Int, start: Start) -> Bool {
+  would_qualify(account, rules, today, today)
+    and may_start(account, rules, start.day, today)
+    and not may_start(account, rules, start.day - 1, today)
+    and is_explained(account, rules, today, start)
+}
+
 // Only entries that are dated `today` or earlier are looked at.
 pub fn eligibility_on(account: Account, rules: Rules, today: Day) -> Eligibility {
   // A tenant qualifies exactly when the rules say so.
@@ -58,6 +100,15 @@ pub fn eligibility_on(account: Account, rules: Rules, today: Day) -> Eligibility
     may_start(account, rules, start.day, today)
       and not may_start(account, rules, start.day - 1, today)
   }
+
+  // A tenant owes too little exactly when their balance is under the minimum.
+  claim if succeeds {
+    (result is :below_minimum) == not has_minimum_balance(account, rules, today)
+  }
+
+  // The date and the reason that are printed are right.
+  claim if succeeds and result is :too_recent(start) { will_start(account, rules, today, start) }
+  claim if succeeds and result is :qualifies(start) { has_started(account, rules, today, start) }
 
   proof more_time_is_enough(rules.calendar, rules.overdue)
   owed_since = account.day_reaching(rules.minimum, today) else return :below_minimum
@@ -94,8 +145,7 @@ pub fn eligibility_on(account: Account, rules: Rules, today: Day) -> Eligibility
 fn start_by_age(account: Account, rules: Rules, owed_since: Day, today: Day) -> Start {
   proved require account.is_owed_since(rules.minimum, owed_since, today)
   claim if succeeds {
-    rules.calendar.has_run_out(rules.overdue, owed_since, result.day)
-      and not rules.calendar.has_run_out(rules.overdue, owed_since, result.day - 1)
+    rules.calendar.runs_out_on(rules.overdue, owed_since, result.day)
   }
 
   claim if succeeds {
@@ -120,8 +170,10 @@ fn start_by_age(account: Account, rules: Rules, owed_since: Day, today: Day) -> 
 // stood on the day before the process began, even if a later charge's wait ran out on the same day.
 fn unbroken_start(account: Account, rules: Rules, latest: Start, today: Day) -> Start {
   proved require every day in latest.day..=today { owes_enough(account, rules, day) }
-  proved require rules.calendar.has_run_out(rules.overdue, latest.owed_since, latest.day)
-  proved require not rules.calendar.has_run_out(rules.overdue, latest.owed_since, latest.day - 1)
+  proved require latest.day <= today and latest.restarted_on is none
+  proved require account.is_owed_since(rules.minimum, latest.owed_since, today)
+  proved require rules.calendar.runs_out_on(rules.overdue, latest.owed_since, latest.day)
+  claim if succeeds { is_explained(account, rules, today, result) }
   claim if succeeds {
     result.day <= latest.day and not owes_enough(account, rules, result.day - 1)
   }
@@ -134,8 +186,11 @@ fn unbroken_start(account: Account, rules: Rules, latest: Start, today: Day) -> 
   var start = latest
   while account.day_reaching(rules.minimum, start.day - 1) is some(earlier)
       and earlier < start.owed_since {
-    invariant rules.calendar.has_run_out(rules.overdue, start.owed_since, start.day)
-    invariant not rules.calendar.has_run_out(rules.overdue, start.owed_since, start.day - 1)
+    invariant rules.calendar.runs_out_on(rules.overdue, start.owed_since, start.day)
+    invariant start.restarted_on is none
+    invariant cents_through(account.charges, start.owed_since)
+      >= cents_through(account.payments, start.day - 1) + rules.minimum.units
+    invariant every day in start.owed_since..=today { has_minimum_balance(account, rules, day) }
 
     start = start_by_age(account, rules, earlier, start.day - 1)
   }

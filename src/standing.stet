@@ -1,17 +1,31 @@
 // Where a unit stands on a given day.
 import ./calendar { Day }
-import ./eligibility { Start, eligibility_on, may_start, owes_enough }
+import ./eligibility {
+  Start, eligibility_on, has_minimum_balance, has_started, may_start, owes_enough, will_start,
+}
 import ./records { Unit }
 import ./rules { Rules }
-import ./schedule { Schedule, Sending, is_permitted, is_waited_out, plan }
+import ./schedule { Schedule, Sending, is_known_plan, is_permitted, is_waited_out, plan }
 
 pub type Standing = below_minimum | too_recent(Start) | scheduled(Start, Schedule)
 
 // A notice was sent in this process that the rules give no wait for.
 pub data UnknownNotice { sending: Sending }
 
+// Whether `standing` is the unit's, with the right dates and a true reason.
+pub spec fn is_standing(unit: Unit, rules: Rules, today: Int, standing: Standing) -> Bool {
+  match standing {
+    :below_minimum => not has_minimum_balance(unit.account, rules, today)
+    :too_recent(start) => will_start(unit.account, rules, today, start)
+    :scheduled(start, schedule) => has_started(unit.account, rules, today, start)
+      and is_known_plan(rules, unit.notices, start.day, today, schedule)
+  }
+}
+
 // Fails, with an UnknownNotice or a CalendarGap, if the rules don't cover the case.
 pub fn assess(unit: Unit, rules: Rules, today: Day) -> Standing {
+  claim if succeeds { is_standing(unit, rules, today, result) }
+
   // A unit is on the schedule exactly when enough is overdue, and any restarted wait is over.
   claim if succeeds {
     (result is :scheduled(_, _))
