@@ -1,7 +1,7 @@
 // Whether a tenant owes enough, and has for long enough, and when the present process began.
 // It's worked out afresh from the whole account each time, so no payment can be left behind.
 import ./account { Account, cents_through }
-import ./calendar { Day, days_after, more_time_is_enough }
+import ./calendar { Day, days_after, known_wait_stands, last_day, more_time_is_enough }
 import ./rules { Rules }
 
 pub data Start {
@@ -85,6 +85,33 @@ pub spec fn has_started(account: Account, rules: Rules, today: Int, start: Start
     and is_explained(account, rules, today, start)
 }
 
+// Whether the answer on `today` rests on an overdue wait that's counted from `from`.
+spec fn needs_wait_from(account: Account, rules: Rules, today: Int, from: Int) -> Bool {
+  match rules.partial_payment {
+    // It's needed for the debt as it stood on any day since just before the process began.
+    :continues => any day: Day {
+      day <= today
+        and account.is_owed_since(rules.minimum, from, day)
+        and every later in day + 1..=today { owes_enough(account, rules, later) }
+    }
+    :restarts_notices => account.is_owed_since(rules.minimum, from, today)
+    :restarts_everything => any due: Day {
+      account.is_owed_since(rules.minimum, due, today)
+        and (from == due or (from > due and account.is_last_payment_day(from, today)))
+        and every paid in account.payments { not (from < paid.day <= today) }
+    }
+  }
+}
+
+// Whether the calendar says enough to tell if the tenant qualifies, and from when.
+pub spec fn can_find_start(account: Account, rules: Rules, today: Int) -> Bool {
+  today < last_day and every from: Day {
+    if needs_wait_from(account, rules, today, from) {
+      rules.calendar.can_count(rules.overdue, from)
+    }
+  }
+}
+
 // Only entries that are dated `today` or earlier are looked at.
 pub fn eligibility_on(account: Account, rules: Rules, today: Day) -> Eligibility {
   // A tenant qualifies exactly when the rules say so.
@@ -110,6 +137,21 @@ pub fn eligibility_on(account: Account, rules: Rules, today: Day) -> Eligibility
   claim if succeeds and result is :too_recent(start) { will_start(account, rules, today, start) }
   claim if succeeds and result is :qualifies(start) { has_started(account, rules, today, start) }
 
+  // They're still right whatever the holidays of the unlisted years turn out to be.
+  claim every fuller: Rules {
+    if succeeds and rules.allows(fuller) and result is :too_recent(start) {
+      will_start(account, fuller, today, start)
+    }
+  }
+
+  claim every fuller: Rules {
+    if succeeds and rules.allows(fuller) and result is :qualifies(start) {
+      has_started(account, fuller, today, start)
+    }
+  }
+
+  claim if can_find_start(account, rules, today) { succeeds }
+
   proof more_time_is_enough(rules.calendar, rules.overdue)
   owed_since = account.day_reaching(rules.minimum, today) else return :below_minimum
   last_paid = account.last_payment_day(today)
@@ -124,11 +166,33 @@ pub fn eligibility_on(account: Account, rules: Rules, today: Day) -> Eligibility
       restarted_on: paid,
     }
 
+    proof known_wait_stands(rules.calendar, rules.overdue, paid, start.day)
+    prove every fuller: Rules {
+      if rules.allows(fuller) {
+        if start.day > today {
+          will_start(account, fuller, today, start)
+        } else {
+          has_started(account, fuller, today, start)
+        }
+      }
+    } by {
+      restart_holds(account, fuller, today, start, paid)
+    }
+
     return if start.day > today { :too_recent(start) } else { :qualifies(start) }
   }
 
   by_age = start_by_age(account, rules, owed_since, today)
-  if by_age.day > today { return :too_recent(by_age) }
+  if by_age.day > today {
+    prove every fuller: Rules {
+      if rules.allows(fuller) { will_start(account, fuller, today, by_age) }
+    } by {
+      more_time_is_enough(fuller.calendar, fuller.overdue)
+    }
+
+    return :too_recent(by_age)
+  }
+
   if rules.partial_payment == :continues {
     return :qualifies(unbroken_start(account, rules, by_age, today))
   }
@@ -138,6 +202,13 @@ pub fn eligibility_on(account: Account, rules: Rules, today: Day) -> Eligibility
   }
 
   prove not owes_enough(account, rules, by_age.day - 1)
+  prove every fuller: Rules {
+    if rules.allows(fuller) { has_started(account, fuller, today, by_age) }
+  } by {
+    more_time_is_enough(fuller.calendar, fuller.overdue)
+    prove not owes_enough(account, fuller, by_age.day - 1)
+  }
+
   :qualifies(by_age)
 }
 
@@ -162,8 +233,26 @@ fn start_by_age(account: Account, rules: Rules, owed_since: Day, today: Day) -> 
     }
   }
 
+  claim succeeds == rules.calendar.can_count(rules.overdue, owed_since)
+  claim every fuller: Rules {
+    if succeeds and rules.allows(fuller) {
+      fuller.calendar.runs_out_on(fuller.overdue, owed_since, result.day)
+        and every day in result.day..=today { owes_enough(account, fuller, day) }
+    }
+  }
+
   proof more_time_is_enough(rules.calendar, rules.overdue)
-  Start { day: rules.calendar.after_wait(rules.overdue, owed_since), owed_since }
+  first = rules.calendar.after_wait(rules.overdue, owed_since)
+  proof known_wait_stands(rules.calendar, rules.overdue, owed_since, first)
+  prove every fuller: Rules {
+    if rules.allows(fuller) {
+      every day in first..=today { owes_enough(account, fuller, day) }
+    }
+  } by {
+    more_time_is_enough(fuller.calendar, fuller.overdue)
+  }
+
+  Start { day: first, owed_since }
 }
 
 // Goes back past each payment that left the tenant still qualifying. It ends at the debt as it
@@ -173,6 +262,16 @@ fn unbroken_start(account: Account, rules: Rules, latest: Start, today: Day) -> 
   proved require latest.day <= today and latest.restarted_on is none
   proved require account.is_owed_since(rules.minimum, latest.owed_since, today)
   proved require rules.calendar.runs_out_on(rules.overdue, latest.owed_since, latest.day)
+  proved require rules.partial_payment == :continues
+  proved require every fuller: Rules {
+    if rules.allows(fuller) { has_lasted(account, fuller, today, latest) }
+  }
+
+  claim if can_find_start(account, rules, today) { succeeds }
+  claim every fuller: Rules {
+    if succeeds and rules.allows(fuller) { has_started(account, fuller, today, result) }
+  }
+
   claim if succeeds { is_explained(account, rules, today, result) }
   claim if succeeds {
     result.day <= latest.day and not owes_enough(account, rules, result.day - 1)
@@ -192,11 +291,44 @@ fn unbroken_start(account: Account, rules: Rules, latest: Start, today: Day) -> 
       >= cents_through(account.payments, start.day - 1) + rules.minimum.units
     invariant every day in start.owed_since..=today { has_minimum_balance(account, rules, day) }
 
+    invariant every fuller: Rules {
+      if rules.allows(fuller) { has_lasted(account, fuller, today, start) }
+    }
+
+    prove needs_wait_from(account, rules, today, earlier)
     start = start_by_age(account, rules, earlier, start.day - 1)
   }
 
   prove cents_through(account.charges, start.owed_since - 1)
     < cents_through(account.payments, start.day - 1) + rules.minimum.units
+  prove every fuller: Rules {
+    if rules.allows(fuller) { has_started(account, fuller, today, start) }
+  } by {
+    more_time_is_enough(fuller.calendar, fuller.overdue)
+    prove not owes_enough(account, fuller, start.day - 1)
+  }
 
   start
+}
+
+// Whether the debt became old enough on `start`'s day, and enough has been overdue ever since.
+spec fn has_lasted(account: Account, rules: Rules, today: Int, start: Start) -> Bool {
+  rules.calendar.runs_out_on(rules.overdue, start.owed_since, start.day)
+    and every day in start.day..=today { owes_enough(account, rules, day) }
+}
+
+// Once a payment has restarted everything, the wait from it decides the tenant's standing.
+proof fn restart_holds(account: Account, rules: Rules, today: Int, start: Start, paid: Day) {
+  require rules.partial_payment == :restarts_everything and start.restarted_on == paid
+  require account.is_owed_since(rules.minimum, start.owed_since, today)
+  require account.is_last_payment_day(paid, today) and paid > start.owed_since
+  require rules.calendar.runs_out_on(rules.overdue, paid, start.day)
+
+  claim if start.day > today {
+    will_start(account, rules, today, start)
+  } else {
+    has_started(account, rules, today, start)
+  }
+
+  more_time_is_enough(rules.calendar, rules.overdue)
 }
