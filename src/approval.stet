@@ -3,8 +3,8 @@ import ./calendar { Day, more_time_is_enough }
 import ./eligibility { may_start, owes_enough }
 import ./records { Unit }
 import ./rules { Rules }
-import ./schedule { is_permitted, is_waited_out }
-import ./standing { Standing, assess, is_standing }
+import ./schedule { is_permitted, is_waited_out, known_plan_stands }
+import ./standing { Standing, assess, is_covered, is_standing, names_every_notice }
 
 pub type Refusal =
   | not_on_schedule
@@ -56,9 +56,54 @@ pub fn decide(unit: Unit, rules: Rules, today: Day, auction: Day) -> Decision {
   // Nobody's goods are sold if the payments on file leave too little overdue on the day.
   claim if succeeds and result.refusal is none { owes_enough(unit.account, rules, auction) }
 
+  // An approval stands whatever the holidays of the unlisted years turn out to be.
+  claim every fuller: Rules {
+    if succeeds and result.refusal is none and rules.allows(fuller) {
+      result.standing is :scheduled(start, schedule)
+        and may_start(unit.account, fuller, start.day, today)
+        and is_permitted(
+          fuller,
+          unit.notices,
+          start.day,
+          today,
+          schedule.steps.map(step => step.day),
+          auction,
+        )
+        and owes_enough(unit.account, fuller, auction)
+    }
+  }
+
+  // Nobody's goods are sold after a notice, in this process, whose wait isn't known.
+  claim if succeeds and result.refusal is none {
+    result.standing is :scheduled(start, _) and names_every_notice(unit, rules, start.day, auction)
+  }
+
+  // There's an answer whenever the rules cover the unit's case and the day of the auction.
+  claim if is_covered(unit, rules, today) and rules.calendar.knows(auction) { succeeds }
+
   standing = assess(unit, rules, today)
   proof more_time_is_enough(rules.calendar, rules.overdue)
-  Decision { refusal: refusal_of(unit, rules, standing, today, auction), standing }
+  refusal = refusal_of(unit, rules, standing, today, auction)
+  if refusal is none and standing is :scheduled(start, schedule) {
+    proof known_plan_stands(rules, unit.notices, start.day, today, schedule)
+    prove every fuller: Rules {
+      if rules.allows(fuller) {
+        is_permitted(
+          fuller,
+          unit.notices,
+          start.day,
+          today,
+          schedule.steps.map(step => step.day),
+          auction,
+        ) and owes_enough(unit.account, fuller, auction)
+      }
+    } by {
+      more_time_is_enough(fuller.calendar, fuller.overdue)
+      more_time_is_enough(fuller.calendar, fuller.notices[fuller.notices.size - 1].wait)
+    }
+  }
+
+  Decision { refusal, standing }
 }
 
 fn refusal_of(unit: Unit, rules: Rules, standing: Standing, today: Day, auction: Day) -> Refusal? {

@@ -64,10 +64,13 @@ pub spec fn Calendar.runs_out_on(self, wait: Wait, start: Int, day: Int) -> Bool
   @has_run_out(wait, start, day) and not @has_run_out(wait, start, day - 1)
 }
 
+pub spec fn Calendar.lacks_year(self, year: Int) -> Bool {
+  @listed_years is some(years) and not years.has(year)
+}
+
 // Whether the calendar says if `day` is a holiday.
 pub spec fn Calendar.knows(self, day: Int) -> Bool {
-  first_day <= day <= last_day
-    and not (@listed_years is some(years) and not years.has(date_of(day).year))
+  first_day <= day <= last_day and not @lacks_year(date_of(day).year)
 }
 
 // Whether it knows each day that could lengthen a wait from `start`, until that's over on `over`.
@@ -130,6 +133,8 @@ pub fn Calendar.first_business_day(self, earliest: Day) -> Day {
     if @next_opens_on(earliest, open) { succeeds }
   }
 
+  claim if fails :unlisted_year(year) { @lacks_year(year) }
+
   var day = earliest
   while not @is_open(day) {
     invariant every closed in earliest..day { @knows(closed) and not @is_business_day(closed) }
@@ -148,6 +153,7 @@ pub fn Calendar.after_wait(self, wait: Wait, start: Day) -> Day {
   // It fails exactly when it would have to guess about a day.
   claim if succeeds { @knows_wait(wait, start, result) }
   claim succeeds == @can_count(wait, start)
+  claim if fails :unlisted_year(year) { @lacks_year(year) }
 
   proof more_time_is_enough(self, wait)
   last = match wait.counting {

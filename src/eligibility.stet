@@ -151,6 +151,7 @@ pub fn eligibility_on(account: Account, rules: Rules, today: Day) -> Eligibility
   }
 
   claim if can_find_start(account, rules, today) { succeeds }
+  claim if fails :unlisted_year(year) { rules.calendar.lacks_year(year) }
 
   proof more_time_is_enough(rules.calendar, rules.overdue)
   owed_since = account.day_reaching(rules.minimum, today) else return :below_minimum
@@ -234,6 +235,7 @@ fn start_by_age(account: Account, rules: Rules, owed_since: Day, today: Day) -> 
   }
 
   claim succeeds == rules.calendar.can_count(rules.overdue, owed_since)
+  claim if fails :unlisted_year(year) { rules.calendar.lacks_year(year) }
   claim every fuller: Rules {
     if succeeds and rules.allows(fuller) {
       fuller.calendar.runs_out_on(fuller.overdue, owed_since, result.day)
@@ -268,6 +270,7 @@ fn unbroken_start(account: Account, rules: Rules, latest: Start, today: Day) -> 
   }
 
   claim if can_find_start(account, rules, today) { succeeds }
+  claim if fails :unlisted_year(year) { rules.calendar.lacks_year(year) }
   claim every fuller: Rules {
     if succeeds and rules.allows(fuller) { has_started(account, fuller, today, result) }
   }

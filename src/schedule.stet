@@ -171,6 +171,8 @@ pub fn plan(rules: Rules, sent: [Sending], start: Day, today: Day) -> Schedule {
     if is_known_plan(rules, sent, start, today, known) { succeeds }
   }
 
+  claim if fails :unlisted_year(year) { rules.calendar.lacks_year(year) }
+
   var steps = List<Step>(), allowed_from = start
   for position, notice in rules.notices {
     spec planned = steps.map(step => step.day)
@@ -226,6 +228,8 @@ pub fn plan(rules: Rules, sent: [Sending], start: Day, today: Day) -> Schedule {
 }
 
 fn plan_notice(rules: Rules, last_sent: Day?, allowed_from: Day, today: Day) -> Step {
+  claim if fails :unlisted_year(year) { rules.calendar.lacks_year(year) }
+
   if last_sent is some(day) and day >= allowed_from { return Step { allowed_from, last_sent, day } }
   Step { allowed_from, last_sent, day: rules.calendar.first_business_day(max(allowed_from, today)) }
 }

@@ -1,11 +1,14 @@
 // Where a unit stands on a given day.
-import ./calendar { Day }
+import ./calendar { CalendarGap, Day }
 import ./eligibility {
-  Start, eligibility_on, has_minimum_balance, has_started, may_start, owes_enough, will_start,
+  Start, can_find_start, eligibility_on, has_minimum_balance, has_started, may_start, owes_enough,
+  will_start,
 }
 import ./records { Unit }
 import ./rules { Rules }
-import ./schedule { Schedule, Sending, is_known_plan, is_permitted, is_waited_out, plan }
+import ./schedule {
+  Schedule, Sending, is_known_plan, is_permitted, is_waited_out, known_plan_stands, plan,
+}
 
 pub type Standing = below_minimum | too_recent(Start) | scheduled(Start, Schedule)
 
@@ -22,9 +25,48 @@ pub spec fn is_standing(unit: Unit, rules: Rules, today: Int, standing: Standing
   }
 }
 
+// Whether the rules name every notice that was sent from `first` through `last`.
+pub spec fn names_every_notice(unit: Unit, rules: Rules, first: Int, last: Int) -> Bool {
+  every sending in unit.notices {
+    if first <= sending.day <= last {
+      any notice in rules.notices { sending.is_of(notice) }
+    }
+  }
+}
+
+// Whether the rules cover the unit's case: they know each day that its dates rest on, and name each
+// notice of its present process.
+pub spec fn is_covered(unit: Unit, rules: Rules, today: Int) -> Bool {
+  can_find_start(unit.account, rules, today) and every start: Start {
+    if has_started(unit.account, rules, today, start) {
+      names_every_notice(unit, rules, start.day, today) and any schedule: Schedule {
+        is_known_plan(rules, unit.notices, start.day, today, schedule)
+      }
+    }
+  }
+}
+
 // Fails, with an UnknownNotice or a CalendarGap, if the rules don't cover the case.
 pub fn assess(unit: Unit, rules: Rules, today: Day) -> Standing {
   claim if succeeds { is_standing(unit, rules, today, result) }
+
+  // No date is a guess: it's the same whatever the holidays of the unlisted years turn out to be.
+  claim every fuller: Rules {
+    if succeeds and rules.allows(fuller) { is_standing(unit, fuller, today, result) }
+  }
+
+  // A unit gets no dates if a notice of its present process has no rule.
+  claim if succeeds and result is :scheduled(start, _) {
+    names_every_notice(unit, rules, start.day, today)
+  }
+
+  // A unit whose rules cover its case isn't stopped, and what a stop names is really missing.
+  claim if is_covered(unit, rules, today) { succeeds }
+  claim if fails CalendarGap(:unlisted_year(year)) { rules.calendar.lacks_year(year) }
+  claim if fails UnknownNotice(unknown) {
+    unit.notices.has(unknown.sending)
+      and every notice in rules.notices { not unknown.sending.is_of(notice) }
+  }
 
   // A unit is on the schedule exactly when enough is overdue, and any restarted wait is over.
   claim if succeeds {
@@ -87,5 +129,7 @@ pub fn assess(unit: Unit, rules: Rules, today: Day) -> Standing {
     }
   }
 
-  :scheduled(start, plan(rules, unit.notices, start.day, today))
+  schedule = plan(rules, unit.notices, start.day, today)
+  proof known_plan_stands(rules, unit.notices, start.day, today, schedule)
+  :scheduled(start, schedule)
 }
