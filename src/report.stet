@@ -1,12 +1,12 @@
 // Words a unit's standing, with the lines of the rules behind each date.
 import printf
-import ./approval { Decision }
-import ./calendar { CalendarGap, Day, Wait, date_of, weekday_of }
+import ./approval { Decision, decide }
+import ./calendar { CalendarGap, Day, Wait, date_of, first_day, last_day, weekday_of }
 import ./eligibility { Start }
 import ./records { Unit }
 import ./rules { Rules, Source }
 import ./schedule { Schedule }
-import ./standing { Standing, UnknownNotice }
+import ./standing { Standing, UnknownNotice, is_standing }
 
 pub fn rules_file(jurisdiction: Str) -> Text { "rules/{jurisdiction}.txt" }
 
@@ -61,6 +61,9 @@ pub fn unknown_notice_reason(unit: Unit, unknown: UnknownNotice) -> Text {
 }
 
 pub fn describe(unit: Unit, rules: Rules, standing: Standing, today: Day) -> Text {
+  // No command can print dates that weren't worked out for this unit, these rules and this day.
+  proved require is_standing(unit, rules, today, standing)
+
   heading = match standing {
     :below_minimum => if unit.account.balance(today) > 0 {
       "owes too little to qualify"
@@ -146,8 +149,27 @@ fn closures_in_wait(rules: Rules, wait: Wait, start: Day, over: Day) -> List<Sou
   }
 }
 
+// Whether `source` is the line that closes `day`. A holiday on a closed weekday changes nothing.
+spec fn closes(rules: Rules, source: Source, day: Int) -> Bool {
+  if day < first_day or day > last_day or rules.calendar.is_business_day(day) { return false }
+  if rules.calendar.closed_weekdays.has(weekday_of(day)) {
+    return source == rules.sources.closed_weekdays
+  }
+
+  rules.sources.holidays.get(date_of(day).year) == source
+}
+
 // Returns the rules that close any day from `first` up to, but not including, `end`.
 fn closures(rules: Rules, first: Day, end: Int) -> List<Source> {
+  // Each closed day has its line, and there's no other.
+  claim every day in Int(first)..end {
+    rules.calendar.is_business_day(day) or any source in result { closes(rules, source, day) }
+  }
+
+  claim every source in result {
+    any day in Int(first)..end { closes(rules, source, day) }
+  }
+
   var sources = List<Source>()
   for day in Int(first)..end {
     if rules.calendar.closed_weekdays.has(weekday_of(day)) {
@@ -162,6 +184,9 @@ fn closures(rules: Rules, first: Day, end: Int) -> List<Source> {
 }
 
 pub fn verdict(unit: Unit, rules: Rules, decision: Decision, today: Day, auction: Day) -> Text {
+  proved require decide(unit, rules, today, auction) returns made
+    and made.refusal == decision.refusal
+
   var report = Report { file: rules_file(unit.jurisdiction) }
   refusal = decision.refusal else {
     report.add_line("APPROVED: auction on {date_of(auction)}, unless a payment comes in first")

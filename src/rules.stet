@@ -97,6 +97,23 @@ fn Draft.missing(self) -> List<Text> {
 fn Draft.says_holidays(self) -> Bool { @has_no_holidays or not @holiday_sources.is_empty() }
 
 fn Draft.finish(self) -> Rules? {
+  // Nothing has a default: each rule is the one that was read, and comes with its own line.
+  claim if result is some(rules) {
+    @minimum == (rules.minimum, rules.sources.minimum)
+      and @overdue == (rules.overdue, rules.sources.overdue)
+      and @partial_payment == (rules.partial_payment, rules.sources.partial_payment)
+      and @closed_weekdays == (rules.calendar.closed_weekdays, rules.sources.closed_weekdays)
+      and @notices == rules.notices
+      and @holidays == rules.calendar.holidays
+  }
+
+  // A year's holidays are known only if a line lists them, or says that there are never any.
+  claim every year: Int {
+    if result is some(rules) {
+      rules.calendar.lacks_year(year) == not (@has_no_holidays or @holiday_sources.has(year))
+    }
+  }
+
   (minimum, minimum_source) = try @minimum
   (overdue, overdue_source) = try @overdue
   (partial_payment, partial_payment_source) = try @partial_payment

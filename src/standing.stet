@@ -100,7 +100,9 @@ pub fn assess(unit: Unit, rules: Rules, today: Day) -> Standing {
   }
 
   // Nobody is on the schedule while their balance is under the minimum.
-  claim if succeeds and result is :scheduled(_, _) { unit.account.balance(today) >= rules.minimum }
+  claim if succeeds and result is :scheduled(_, _) {
+    has_minimum_balance(unit.account, rules, today)
+  }
 
   // The tenant gets the whole wait after every notice that they were sent.
   claim if succeeds and result is :scheduled(_, schedule) {
