@@ -1,5 +1,5 @@
 // These tests run the real main on a simulated machine, which holds a copy of example/.
-import server/scenarios { CommandResult, run_command, start_command, write_file }
+import server/scenarios { CommandResult, read_file, run_command, start_command, write_file }
 import ./model { Case, ModelDay, date }
 
 const example_files = embed "../example/"
@@ -59,6 +59,8 @@ test "each way of lacking rules stops the unit, and says what's lacking" with sc
     expect last_line(schedule_of("C-301")) == (1, "  rules/eastvale.txt: no rule for \"holidays\"")
     write_file("example/rules/eastvale.txt", "\nminimum owed")
     expect last_line(schedule_of("C-301")) == (1, "  rules/eastvale.txt:2: expected RULE: VALUE")
+    write_file("example/rules/eastvale.txt", concat(["# Act ", [0xa7], " 3"]))
+    expect last_line(schedule_of("C-301")) == (1, "  rules/eastvale.txt: it isn't UTF-8 text")
   })
 }
 
@@ -88,6 +90,20 @@ test "bad records or arguments print no dates at all" with scenarios {
       exit_code: 2,
       stderr: "liens: payments.csv: unit \"A101\" isn't in units.csv, on line 2\n",
     }
+  })
+}
+
+test "neither command goes on without one of the four files" with scenarios {
+  lost = each("units.csv", "charges.csv", "payments.csv", "notices.csv")
+  command = each("schedule f", "approve f --auction 2027-01-13")
+  scenarios.run(main, autostart: false, () => {
+    for (name, bytes) in example_files {
+      if name != lost { write_file("f/{name}", bytes) }
+    }
+
+    for (name, bytes) in example_rules { write_file("f/rules/{name}", bytes) }
+    expect run_command("{command} --on 2027-01-06 --unit A-101")
+      == CommandResult { exit_code: 2, stderr: "liens: \"f/{lost}\": no such file or folder\n" }
   })
 }
 
@@ -141,6 +157,66 @@ test "all that both commands print matches a model" (case: Case, delay: ModelDay
           run_command("approve f --on {date(today)} --unit {unit.name} --auction {date(auction)}")
         expect (verdict.exit_code, verdict.stdout) == unit.approve(today, auction)
       }
+    }
+  })
+}
+
+// The next two tests use the model only for its files, so they don't share its reading of the
+// rules.
+
+// Returns the date that follows `lead` in the first line that has it.
+fn date_after(lead: Str, printed: Str) -> Text? { (try printed.cut_text(lead).1).first_bytes(10) }
+
+test "a manager who follows the schedule gets the auction that it offered, and none sooner" (
+  case: Case,
+) with scenarios {
+  set_time_limit(120s)
+  scenarios.run(main, autostart: false, () => {
+    for (name, text) in case.files() { write_file("f/{name}", text) }
+    write_file("f/notices.csv", "unit,date,notice\n")
+
+    // Every charge and payment is dated by day 30.
+    printed = run_command("schedule f --on {date(30)} --unit U0").stdout
+    auction = date_after("Earliest auction: ", printed) else return
+    for line in printed.lines() {
+      (name, some(rest)) = line.trim().cut_text(": SEND on ") else continue
+      expect run_command("approve f --on {rest[..10]} --unit U0 --auction {auction}").exit_code == 1
+
+      write_file("f/notices.csv", "{read_file("f/notices.csv") else ""}U0,{rest[..10]},{name}\n")
+      again = run_command("schedule f --on {rest[..10]} --unit U0").stdout
+      expect date_after("Earliest auction: ", again) == auction
+    }
+
+    for day in 30..90 {
+      verdict = run_command("approve f --on {date(day)} --unit U0 --auction {date(day)}")
+      expect (verdict.exit_code == 0) == (date(day) == auction)
+      if date(day) == auction { return }
+    }
+
+    expect false
+  })
+}
+
+test "closed days that aren't quoted make no difference to a unit" (case: Case) with scenarios {
+  set_time_limit(120s)
+  scenarios.run(main, autostart: false, () => {
+    for today in 0..=70 by 7 {
+      for (name, text) in case.files() { write_file("f/{name}", text) }
+      printed = run_command("schedule f --on {date(today)} --unit U0")
+      if printed.exit_code != 0 { continue }
+
+      for file in ["rules/place0.txt", "rules/place1.txt"] {
+        var quoted_only = ""
+        for line in (read_file("f/{file}") else "").lines() {
+          is_closing = line.starts_with("closed") or line.starts_with("holidays")
+          is_kept = not is_closing or printed.stdout.contains(line)
+          quoted_only.add(if is_kept { "{line}\n" } else { "{line.cut(':').0}: none\n" })
+        }
+
+        write_file("f/{file}", quoted_only)
+      }
+
+      expect run_command("schedule f --on {date(today)} --unit U0") == printed
     }
   })
 }

@@ -61,3 +61,22 @@ test "each unit is listed once, and each notice names one" {
   expect problem(Files { ..sample(), notices: "unit,date,notice\nC-3,2027-01-01,Late notice" })
     == "notices.csv: unit \"C-3\" isn't in units.csv, on line 2"
 }
+
+test "a payment can't be lost in the row or the column before it" {
+  (payments, message) = each(
+    ("unit,date,amount,memo\rA-1,2027-01-01,5,x\r", "a CR isn't followed by an LF, on line 1"),
+    (
+      "unit,date,amount,memo\nA-1,2027-01-01,5,\"x\nA-1,2027-01-02,5,x",
+      "a quote isn't closed, on line 2",
+    ),
+    ("unit,date,amount,Amount\nA-1,2027-01-01,0,5", "two columns have the same name, on line 1"),
+    ("unit,date,amount\n,2027-01-01,5", "unit \"\" isn't in units.csv, on line 2"),
+  )
+  expect problem(Files { ..sample(), payments }).starts_with("payments.csv: {message}")
+}
+
+test "two payments that look alike both count, even after a blank row" {
+  payments = "unit,date,amount\nA-1,2027-01-03,5\n\n,,\nA-1,2027-01-03,5"
+  expect parse(Files { ..sample(), payments })[1].account.payments
+    == [entry("2027-01-03", 5), entry("2027-01-03", 5)]
+}

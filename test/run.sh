@@ -27,5 +27,12 @@ diff "$here/example.out" out
 expect_exit 2 "$PROGRAM" schedule missing --on 2027-01-06
 expect_text err 'no such file or folder'
 
+# An approval that couldn't be printed mustn't exit with 0.
+if [ -w /dev/full ]; then
+  expect_exit 3 sh -c '"$@" > /dev/full' sh \
+    "$PROGRAM" approve "$example" --on 2027-01-06 --unit A-101 --auction 2027-01-13
+  expect_text err 'the output is incomplete'
+fi
+
 expect_exit 0 "$PROGRAM" --help
 expect_text out usage
