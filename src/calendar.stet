@@ -14,7 +14,6 @@ pub fn weekday_of(day: Day) -> Weekday {
   // Day 0, January 1, 1970, was a Thursday.
   claim Int(result) == (day + 3).floor_mod(7)
 
-  proof time.date_round_trip_from_day(day)
   Weekday.all[date_of(day).weekday() - 1]
 }
 
@@ -136,12 +135,7 @@ pub fn Calendar.first_business_day(self, earliest: Day) -> Day {
   claim if fails :unlisted_year(year) { @lacks_year(year) }
 
   var day = earliest
-  while not @is_open(day) {
-    invariant every closed in earliest..day { @knows(closed) and not @is_business_day(closed) }
-
-    day = days_after(day, 1)
-  }
-
+  while not @is_open(day) { day = days_after(day, 1) }
   day
 }
 
@@ -186,10 +180,6 @@ fn Calendar.business_days_after(self, start: Day, count: Size) -> Day {
   var day = start, counted = 0
   while counted < count {
     invariant counted == @business_days_between(start, day + 1) and counted <= count
-    invariant every earlier in start + 1..=day { @knows(earlier) }
-    invariant every over: Day {
-      if over <= day + 1 { @business_days_between(start, over) <= counted }
-    }
 
     day = days_after(day, 1)
     if @is_open(day) { counted += 1 }
@@ -214,19 +204,4 @@ pub proof fn known_wait_stands(calendar: Calendar, wait: Wait, start: Int, over:
   claim every other: Calendar {
     if calendar.allows(other) { other.runs_out_on(wait, start, over) }
   }
-
-  prove every other: Calendar {
-    if calendar.allows(other) { other.runs_out_on(wait, start, over) }
-  } by {
-    if wait.counting == :business_days {
-      known_days_count_alike(calendar, other, start, over)
-      known_days_count_alike(calendar, other, start, over - 1)
-    }
-  }
-}
-
-proof fn known_days_count_alike(calendar: Calendar, other: Calendar, start: Int, end: Int) {
-  require calendar.allows(other), every day in start + 1..end { calendar.knows(day) }
-
-  claim other.business_days_between(start, end) == calendar.business_days_between(start, end)
 }

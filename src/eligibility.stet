@@ -153,7 +153,6 @@ pub fn eligibility_on(account: Account, rules: Rules, today: Day) -> Eligibility
   claim if can_find_start(account, rules, today) { succeeds }
   claim if fails :unlisted_year(year) { rules.calendar.lacks_year(year) }
 
-  proof more_time_is_enough(rules.calendar, rules.overdue)
   owed_since = account.day_reaching(rules.minimum, today) else return :below_minimum
   last_paid = account.last_payment_day(today)
 
@@ -202,7 +201,6 @@ pub fn eligibility_on(account: Account, rules: Rules, today: Day) -> Eligibility
     return :qualifies(Start { ..by_age, day: days_after(paid, 1), restarted_on: paid })
   }
 
-  prove not owes_enough(account, rules, by_age.day - 1)
   prove every fuller: Rules {
     if rules.allows(fuller) { has_started(account, fuller, today, by_age) }
   } by {
@@ -298,8 +296,14 @@ fn unbroken_start(account: Account, rules: Rules, latest: Start, today: Day) -> 
       if rules.allows(fuller) { has_lasted(account, fuller, today, start) }
     }
 
+    // The day before the start is the one that calls for this wait.
+    eve = Day(start.day - 1)
+    prove eve <= today and account.is_owed_since(rules.minimum, earlier, eve)
+
+    // The tenant has owed enough ever since.
+    prove every later in eve + 1..=today { owes_enough(account, rules, later) }
     prove needs_wait_from(account, rules, today, earlier)
-    start = start_by_age(account, rules, earlier, start.day - 1)
+    start = start_by_age(account, rules, earlier, eve)
   }
 
   prove cents_through(account.charges, start.owed_since - 1)

@@ -215,6 +215,14 @@ pub fn plan(rules: Rules, sent: [Sending], start: Day, today: Day) -> Schedule {
     proof more_time_is_enough(rules.calendar, notice.wait)
     step = plan_notice(rules, latest_sending(sent, notice, today), allowed_from, today)
     allowed_from = rules.calendar.after_wait(notice.wait, step.day)
+
+    // The earlier notices' waits are still over, since this one's ends later.
+    prove every at in 0..position {
+      is_waited_out(rules, sent, rules.notices[at], today, allowed_from)
+    } by {
+      more_time_is_enough(rules.calendar, rules.notices[at].wait)
+    }
+
     steps.push(step)
   }
 
