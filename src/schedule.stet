@@ -85,9 +85,9 @@ spec fn is_dated(rules: Rules, sent: [Sending], notice: Notice, today: Int, step
 
   has_latest
     and if step.last_sent is some(day) and day >= step.allowed_from {
-      step.day == day
+      step.is_done() and step.day == day
     } else {
-      rules.calendar.next_opens_on(max(step.allowed_from, today), step.day)
+      not step.is_done() and rules.calendar.next_opens_on(max(step.allowed_from, today), step.day)
     }
 }
 
