@@ -117,6 +117,8 @@ test "only an approved auction exits with 0" with scenarios {
       == (0, "APPROVED: auction on 2027-01-13, unless a payment comes in first")
     expect approval_of("A-101", "2027-01-12")
       == (1, "NOT APPROVED: auction on 2027-01-12: the earliest date is 2027-01-13")
+    expect approval_of("A-101", "2027-01-17")
+      == (1, "      rules/northland.txt:7: closed weekdays: saturday, sunday  # s. 1")
     expect approval_of("A-101", "2027-01-18")
       == (1, "      rules/northland.txt:9: holidays 2027: 01-01, 01-18, 05-31, 11-25, 12-24")
     expect approval_of("A-102", "2027-06-01")

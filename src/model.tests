@@ -28,40 +28,44 @@ table Week  | words: Str {
 type Years = both | only_old | only_new | no_holidays
 
 data ModelWait { length: Length, kind: Kind }
-type Waits = List<ModelWait> where 1 <= it.size <= 3
+
+// Generated lists are seldom long, so each list here is drawn as an array and how much of it to
+// use.
+type OneToThree = Int where 1 <= it <= 3
+type UpToThree = Int where 0 <= it <= 3
+type UpToFive = Int where 0 <= it <= 5
 
 data Law {
   minimum: Amount,  // less a cent
   overdue: ModelWait,
   policy: Policy,
-  waits: Waits,
+  drawn_waits: ([ModelWait; 3], OneToThree),
   week: Week,
   years: Years,
   holidays: [ModelDay; 4],  // halved
 }
 
 type Place = Int where 0 <= it <= 1
-type Rows = List<(ModelDay, Amount)> where it.size <= 5
-type Sendings = List<ModelDay> where it.size <= 3
 
 data Tenant {
   place: Place,
   charges: [(ModelDay, Amount); 5],
-  payments: Rows,
-  sent: [Sendings; 3],
+  drawn_payments: ([(ModelDay, Amount); 5], UpToFive),
+  sent: [([ModelDay; 3], UpToThree); 3],
   reminded: ModelDay?,  // when a notice was sent that no rule names
 }
 
-type Tenants = List<Tenant> where 1 <= it.size <= 3
+pub data Case { laws: [Law; 2], drawn_tenants: ([Tenant; 3], OneToThree) }
 
-pub data Case { laws: [Law; 2], tenants: Tenants }
+fn Law.waits(self) -> [ModelWait] { @drawn_waits.0[..@drawn_waits.1] }
+fn Tenant.payments(self) -> [(ModelDay, Amount)] { @drawn_payments.0[..@drawn_payments.1] }
 
 // A tenant, under the law of their place.
 pub data Unit { name: Text, law: Law, tenant: Tenant }
 
 pub fn Case.units(self) -> List<Unit> {
   var units = List<Unit>()
-  for number, tenant in @tenants {
+  for number, tenant in @drawn_tenants.0[..@drawn_tenants.1] {
     units.push(Unit { name: "U{number}", law: @laws[tenant.place], tenant })
   }
 
@@ -111,7 +115,7 @@ fn Law.lines(self) -> List<Text> {
     "overdue for: {@overdue.words()}",
     "partial payment: {if @policy == :continues { "continues" } else { "restarts {@policy.name}" }}",
   ]
-  for number, wait in @waits {
+  for number, wait in @waits() {
     lines.push("notice {number + 1}: N{number}, wait {wait.words()}")
   }
 
@@ -122,18 +126,19 @@ fn Law.lines(self) -> List<Text> {
 
 // Later notices lean toward later days, or few cases would get as far as an approval.
 fn Unit.sent_days(self, number: Int) -> List<Int> {
-  @tenant.sent[number].map(day => day + 6 + 14 * number)
+  (days, count) = @tenant.sent[number]
+  days[..count].map(day => day + 6 + 14 * number)
 }
 
 fn Unit.all_sent_days(self) -> List<Int> {
   var days = List<Int>()
-  for number in 0..@law.waits.size { days += @sent_days(number) }
+  for number in 0..@law.waits().size { days += @sent_days(number) }
   if @tenant.reminded is some(day) { days.push(day) }
   days
 }
 
 fn Unit.paid_days(self) -> List<Int> {
-  @tenant.payments.filter(row => row.1 != :nothing).map(row => Int(row.0))
+  @tenant.payments().filter(row => row.1 != :nothing).map(row => Int(row.0))
 }
 
 // The rows are in no order of unit or date.
@@ -149,11 +154,11 @@ pub fn Case.files(self) -> List<(Text, Text)> {
   for unit in @units() {
     units.add("{unit.name},place{unit.tenant.place}\n")
     for (day, amount) in unit.tenant.charges { charges.push((unit.name, day, amount.text)) }
-    for (day, amount) in unit.tenant.payments {
+    for (day, amount) in unit.tenant.payments() {
       payments.push((unit.name.lower_ascii(), day, amount.text))
     }
 
-    for number in 0..unit.law.waits.size {
+    for number in 0..unit.law.waits().size {
       for day in unit.sent_days(number) { notices.push((unit.name, day, "n{number}")) }
     }
 
@@ -199,7 +204,7 @@ fn Unit.qualifies(self, today: Int) -> Bool {
     if @law.last_day_of(@law.overdue, due) < today { overdue += amount.cents }
   }
 
-  for (paid, amount) in @tenant.payments {
+  for (paid, amount) in @tenant.payments() {
     if paid > today or amount == :nothing { continue }
     overdue -= amount.cents
     if @law.policy == :everything and @law.last_day_of(@law.overdue, paid) >= today { return false }
@@ -229,7 +234,7 @@ data ModelStep { allowed: Int, day: Int, is_sent: Bool }
 // Returns a step for each notice, and one more for the auction.
 fn Unit.steps(self, start: Int, today: Int) -> List<ModelStep> {
   var allowed = start, steps = List<ModelStep>()
-  for number, wait in @law.waits {
+  for number, wait in @law.waits() {
     counted = @sent_days(number).filter(day => allowed <= day <= today).max()
     day = counted else @law.next_open(max(allowed, today))
     steps.push(ModelStep { allowed, day, is_sent: counted is not none })
@@ -241,7 +246,7 @@ fn Unit.steps(self, start: Int, today: Int) -> List<ModelStep> {
 
 // Returns the due date of the charge that takes what's unpaid on `today` up to the minimum.
 fn Unit.owed_since(self, today: Int) -> Int? {
-  var unpaid = -total_by(@tenant.payments, today)
+  var unpaid = -total_by(@tenant.payments(), today)
   for (due, amount) in @tenant.charges.sorted_by(row => row.0) {
     unpaid += amount.cents
     if due <= today and unpaid >= @law.minimum_cents() { return due }
@@ -256,8 +261,11 @@ fn total_by(rows: [(ModelDay, Amount)], today: Int) -> Int {
 
 // Returns the first day on which the tenant would qualify if nothing more were paid.
 fn Unit.qualifies_on(self, today: Int) -> Int {
-  payments = @tenant.payments.filter(row => row.0 <= today)
-  unit = Unit { ..self, tenant: Tenant { ..@tenant, payments } }
+  var unit = self
+  for edit row in unit.tenant.drawn_payments.0 {
+    if row.0 > today { row.1 = :nothing }
+  }
+
   var day = today
   while not unit.qualifies(day) { day += 1 }
   day
@@ -303,7 +311,7 @@ fn Unit.quote(self, names: List<Text>, days: [Int]) -> Text {
 }
 
 fn Unit.heading(self, standing: Str, today: Int) -> Text {
-  balance = total_by(@tenant.charges, today) - total_by(@tenant.payments, today)
+  balance = total_by(@tenant.charges, today) - total_by(@tenant.payments(), today)
   var text = "Unit {@name}: {standing}\n  Balance {money(balance)}"
   if @last_paid(today) is some(day) { text.add(", last paid on {date(day)}") }
   text.add("\n")
@@ -343,7 +351,7 @@ fn Unit.schedule_lines(self, start: Int, today: Int) -> Text {
 
   steps = @steps(start, today)
   var text = ""
-  for number, wait in @law.waits {
+  for number, wait in @law.waits() {
     step = steps[number]
     action = if step.is_sent { "sent" } else { "SEND" }
     through = date(@law.last_day_of(wait, step.day))
@@ -357,17 +365,17 @@ fn Unit.schedule_lines(self, start: Int, today: Int) -> Text {
     text.add(@quote(["notice {number + 1}"], searched + @law.days_checked(wait, step.day)))
   }
 
-  auction = steps[@law.waits.size]
-  is_ready = steps.count(step => step.is_sent) == @law.waits.size
+  auction = steps[@law.waits().size]
+  is_ready = steps.count(step => step.is_sent) == @law.waits().size
   condition = if is_ready { "" } else { ", if the notices are sent on those dates" }
   text
     + "  Earliest auction: {date(auction.day)}{condition}\n"
-    + @quote(["notice {@law.waits.size}"], days_from(max(auction.allowed, today), auction.day))
+    + @quote(["notice {@law.waits().size}"], days_from(max(auction.allowed, today), auction.day))
 }
 
 fn Unit.report(self, today: Int) -> Text {
   since = @owed_since(today) else {
-    is_paid_up = total_by(@tenant.payments, today) >= total_by(@tenant.charges, today)
+    is_paid_up = total_by(@tenant.payments(), today) >= total_by(@tenant.charges, today)
     standing = if is_paid_up { "paid up" } else { "owes too little to qualify" }
     return @heading(standing, today) + @quote(["minimum"], [])
   }
@@ -409,11 +417,11 @@ pub fn Case.schedule(self, today: Int) -> (Int, Text) {
 fn Unit.refusal(self, today: Int, auction: Int) -> Text? {
   start = @start(today) else return "the unit isn't on the schedule\n"
   steps = @steps(start, today)
-  for number in 0..@law.waits.size {
+  for number in 0..@law.waits().size {
     if not steps[number].is_sent { return "\"N{number}\" still has to be sent\n" }
   }
 
-  earliest = steps[@law.waits.size].day
+  earliest = steps[@law.waits().size].day
   if auction < earliest { return "the earliest date is {date(earliest)}\n" }
   closing = @quote([], [auction])
   if not @law.is_open(auction) { return "that isn't a business day\n{closing}" }
