@@ -24,6 +24,7 @@ SPEC.md leaves these open. Each is settled the way that gives the tenant more ti
    payment counts.
 5. The auction date that's offered is the earliest that the rules permit.
 6. A unit whose rules are missing, incomplete or unreadable gets no dates. Nothing has a default.
+   A unit whose rules cover its case isn't stopped.
 7. No payment is overlooked: a row that can't be read, or that names no known unit, stops the run.
 
 ## Other rules that a user would notice
@@ -33,6 +34,13 @@ SPEC.md leaves these open. Each is settled the way that gives the tenant more ti
 - A notice that was sent on a closed day counts from that day.
 - A notice that the rules don't name stops the unit if it was sent during the present process, since
   it may be a misspelled one. An older one is ignored.
+- A year's holidays are needed for each day of a wait in business days, for the end of a wait that
+  ends on a business day, and for each day that's tried for a notice or the auction. With
+  `continues`, the `overdue for` wait is counted for the debt as it stood at any time from the day
+  before the process began. With `restarts notices`, it's counted for the debt that's left. With
+  `restarts everything`, it's counted from that debt's date or the last payment, whichever is later.
+- "Unpaid since" is the date of the debt as it stood on the day before the process began, so a later
+  payment that leaves the process running doesn't change it.
 - A unit with no usable rules is reported as stopped even if it's paid up.
 - A rules file with a line that's wrong, unknown or repeated isn't used at all. A line break
   other than LF or CR LF is wrong, even in a comment, since it could hide the next rule.
