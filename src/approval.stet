@@ -86,20 +86,25 @@ pub fn decide(unit: Unit, rules: Rules, today: Day, auction: Day) -> Decision {
   refusal = refusal_of(unit, rules, standing, today, auction)
   if refusal is none and standing is :scheduled(start, schedule) {
     proof known_plan_stands(rules, unit.notices, start.day, today, schedule)
+    spec days = schedule.steps.map(step => step.day)
+
+    // A later auction is permitted too, since its day is known and the last wait stays over.
     prove every fuller: Rules {
       if rules.allows(fuller) {
-        is_permitted(
-          fuller,
-          unit.notices,
-          start.day,
-          today,
-          schedule.steps.map(step => step.day),
-          auction,
-        ) and owes_enough(unit.account, fuller, auction)
+        is_permitted(fuller, unit.notices, start.day, today, days, auction)
       }
     } by {
-      more_time_is_enough(fuller.calendar, fuller.overdue)
+      prove is_permitted(fuller, unit.notices, start.day, today, days, schedule.auction)
+      prove rules.calendar.knows(auction) and fuller.calendar.is_business_day(auction)
       more_time_is_enough(fuller.calendar, fuller.notices[fuller.notices.size - 1].wait)
+    }
+
+    // Nothing is paid before the auction, and what's overdue stays so.
+    prove every fuller: Rules {
+      if rules.allows(fuller) { owes_enough(unit.account, fuller, auction) }
+    } by {
+      prove owes_enough(unit.account, fuller, today)
+      more_time_is_enough(fuller.calendar, fuller.overdue)
     }
   }
 
