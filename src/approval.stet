@@ -82,7 +82,6 @@ pub fn decide(unit: Unit, rules: Rules, today: Day, auction: Day) -> Decision {
   claim if is_covered(unit, rules, today) and rules.calendar.knows(auction) { succeeds }
 
   standing = assess(unit, rules, today)
-  proof more_time_is_enough(rules.calendar, rules.overdue)
   refusal = refusal_of(unit, rules, standing, today, auction)
   if refusal is none and standing is :scheduled(start, schedule) {
     proof known_plan_stands(rules, unit.notices, start.day, today, schedule)
@@ -94,8 +93,6 @@ pub fn decide(unit: Unit, rules: Rules, today: Day, auction: Day) -> Decision {
         is_permitted(fuller, unit.notices, start.day, today, days, auction)
       }
     } by {
-      prove is_permitted(fuller, unit.notices, start.day, today, days, schedule.auction)
-      prove rules.calendar.knows(auction) and fuller.calendar.is_business_day(auction)
       more_time_is_enough(fuller.calendar, fuller.notices[fuller.notices.size - 1].wait)
     }
 
