@@ -80,3 +80,22 @@ test "two payments that look alike both count, even after a blank row" {
   expect parse(Files { ..sample(), payments })[1].account.payments
     == [entry("2027-01-03", 5), entry("2027-01-03", 5)]
 }
+
+test "a payment or a notice can't be lost between two ditto marks" {
+  payments = "unit,date,amount,memo\nB-2,2027-01-02,5,\"\nB-2,2027-01-05,440,\"\n"
+  expect problem(Files { ..sample(), payments })
+    == "payments.csv: a pair of quotes seems to hide another row in a cell, on line 2"
+
+  notices = "unit,via,date,notice\nA-1,\",2027-01-02,Late notice\nB-2,\",2027-01-05,Late notice\n"
+  expect problem(Files { ..sample(), notices })
+    == "notices.csv: a pair of quotes seems to hide another row in a cell, on line 2"
+}
+
+test "a payment can't be lost in a header that has no line break after it" {
+  payments = each(
+    "unit,date,amount,memoB-2,2027-01-05,440,cash\n",
+    "date,unit,amount,memo2027-01-05,B-2,440,cash\n",
+  )
+  expect problem(Files { ..sample(), payments })
+    == "payments.csv: a column's name ends in a date, so a row seems to be on the header's line"
+}
