@@ -99,3 +99,67 @@ test "a payment can't be lost in a header that has no line break after it" {
   expect problem(Files { ..sample(), payments })
     == "payments.csv: a column's name ends in a date, so a row seems to be on the header's line"
 }
+
+// What someone might type in a column that's ignored.
+table Memo | cell: Str                               | is_slip: Bool {
+  blank    | ""                                      | false
+  word     | "cash"                                  | false
+  listed   | "\"check 7, A-1, 2027-01-03, cleared\"" | false
+  call_log | "\"2027-01-02, called\n2027-01-03, called, out\"" | false
+  address  | "\"Ann Lee\nA-1\n5 Elm St, Apt 2, Northland\"" | false
+  ditto    | "\""                                    | true
+  opened   | "\"late"                                | true
+  inches   | "box of 10\""                           | true
+}
+
+table LineEnd    | text: Str  | is_slip: Bool {
+  lf             | "\n"       | false
+  cr_lf          | "\r\n"     | false
+  cr             | "\r"       | true
+  nothing        | ""         | true
+  line_separator | "\u{2028}" | true
+}
+
+type Column = Int where 0 <= it <= 3
+type RowCount = Int where 0 <= it <= 3
+
+// A payments.csv that's kept by hand. The columns are in the order of their `ranks`.
+data Sheet {
+  ranks: [Column; 4],
+  memos: [Memo; 3],
+  count: RowCount,
+  is_spaced: Bool,
+  is_cr_lf: Bool,
+  header_end: LineEnd?,  // if it differs from the rows'
+}
+
+fn Sheet.line(self, cells: [Text]) -> Text {
+  order: List<Int> = [0, 1, 2, 3]
+  order
+    .sorted_by(at => @ranks[at])
+    .map(at => if @is_spaced and at < 3 { " {cells[at]} " } else { cells[at] })
+    .join(",")
+}
+
+fn Sheet.text(self) -> Text {
+  row_end: LineEnd = if @is_cr_lf { :cr_lf } else { :lf }
+  var text = @line(["unit", "date", "amount", "memo"]) + (@header_end else row_end).text
+  for at, memo in @memos[..@count] {
+    text.add(@line(["b-2", "2027-01-0{at + 1}", "{at + 1}", Text(memo.cell)]) + row_end.text)
+  }
+
+  text
+}
+
+test "every payment that was typed is read, or else the file has a slip and is refused" (
+  sheet: Sheet,
+) {
+  units = parse(Files { ..sample(), payments: sheet.text() }) catch _ {
+    expect sheet.memos[..sheet.count].any(memo => memo.is_slip)
+      or (sheet.header_end?.is_slip else false)
+    return
+  }
+
+  expect units[0].account.payments
+    == List.filled_by(sheet.count, at => entry("2027-01-0{at + 1}", Money.units(100 * (at + 1))))
+}
