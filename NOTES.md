@@ -29,6 +29,8 @@ SPEC.md leaves these open. Each is settled the way that gives the tenant more ti
 
 ## Other rules that a user would notice
 - The names of units and notices match whatever their case. A jurisdiction is a file's name.
+- A file of charges, payments or notices is refused if it seems to hide a row: if a cell of several
+  lines has both a unit's name and a date between its commas, or a column's name ends in a date.
 - A negative amount is refused. A row of 0.00 is ignored, so it restarts nothing.
 - A credit is a payment, so it restarts the process wherever a partial payment does.
 - A notice that was sent on a closed day counts from that day.

@@ -36,7 +36,7 @@ type Units = Map<Text, Unit>
 // Returns the units in the order that they're listed.
 pub fn parse(files: Files) -> List<Unit> {
   var units = Map<Text, Unit>()
-  each_row<UnitRow>("units.csv", files.units, row => {
+  each_row<UnitRow>("units.csv", files.units, Set(), row => {
     key = unicode.name_key(row.unit)
     if key.is_empty() { fail BadRow { message: "the unit is blank" } }
     if units.has(key) {
@@ -58,7 +58,7 @@ pub fn parse(files: Files) -> List<Unit> {
     edit units,
     (edit account, entry) => account.payments.push(entry),
   )
-  each_row<NoticeRow>("notices.csv", files.notices, row => {
+  each_row<NoticeRow>("notices.csv", files.notices, Set.of(units.keys()), row => {
     edit unit = units.get(unicode.name_key(row.unit)) else fail unknown_unit(row.unit)
     unit.notices.push(Sending { name: NoticeName(row.notice), day: row.date.day_number() })
   })
@@ -71,7 +71,7 @@ fn unknown_unit(name: Str) -> BadRow { BadRow { message: "unit \"{name}\" isn't 
 fn each_entry(file: Str, text: Str, edit units: Units, add: fn(edit Account, Entry)) {
   // If the whole file can be added up, so can any part of an account.
   var total: Money = 0
-  each_row<AmountRow>(file, text, row => {
+  each_row<AmountRow>(file, text, Set.of(units.keys()), row => {
     edit unit = units.get(unicode.name_key(row.unit)) else fail unknown_unit(row.unit)
     if row.amount < 0 { fail BadRow { message: "the amount is negative" } }
     total = total.checked_add(row.amount)
@@ -84,7 +84,13 @@ fn each_entry(file: Str, text: Str, edit units: Units, add: fn(edit Account, Ent
   })
 }
 
-fn each_row<Row: csv.Csv + Owned>(file: Str, text: Str, handle: fn(Row) fails BadRow) {
+// `unit_keys` has the units that a row may be about.
+fn each_row<Row: csv.Csv + Owned>(
+  file: Str,
+  text: Str,
+  unit_keys: Set<Text>,
+  handle: fn(Row) fails BadRow,
+) {
   {
     var reader = csv.named_reader(text, ',')
     reader.rename_columns(name => name.trim().lower_ascii())
@@ -98,8 +104,23 @@ fn each_row<Row: csv.Csv + Owned>(file: Str, text: Str, handle: fn(Row) fails Ba
       }
     }
 
+    // A row that's added to a header with no line break would pass as more columns.
+    if columns.has("date") and reader.names.any(name => is_date(name.last_bytes(10))) {
+      fail BadRecord {
+        file,
+        message: "a column's name ends in a date, so a row seems to be on the header's line",
+      }
+    }
+
     while reader.next() {
       if reader.row.all(cell => cell.is_blank()) { continue }
+      if reader.row.any(cell => hides_row(cell, unit_keys)) {
+        fail BadRecord {
+          file,
+          message: "a pair of quotes seems to hide another row in a cell, on line {reader.line}",
+        }
+      }
+
       row = reader.decode<Row>(csv.RecordOptions { trim_cells: true })
       handle(row) catch e {
         fail BadRecord { file, message: "{e.message}, on line {reader.line}" }
@@ -113,3 +134,17 @@ fn each_row<Row: csv.Csv + Owned>(file: Str, text: Str, handle: fn(Row) fails Ba
     }
   }
 }
+
+const cell_ends = ascii_set(",\n")
+
+// Stray quotes in two rows, such as ditto marks, make one cell of all that's between them. That
+// takes in a line break, a unit and a date, whatever the order of the columns.
+fn hides_row(cell: Str, unit_keys: Set<Text>) -> Bool {
+  if not cell.has('\n') { return false }
+
+  parts = cell.split_in(cell_ends)
+  parts.any(part => is_date(part.trim()))
+    and parts.any(part => unit_keys.has(unicode.name_key(part)))
+}
+
+fn is_date(text: Str) -> Bool { time.Date.parse(text) is not none }
