@@ -96,3 +96,10 @@ test "a notice can't be lost in the comment before it" {
   expect problems("{complete}\n# Act s. 7{ending}notice 3: Sale notice, wait 30 days")
     == [Problem { line: 11, message: line_ending }]
 }
+
+// A word processor writes these for a line break within a paragraph, and for a page break.
+test "a notice can't be lost after a vertical tab or a form feed" {
+  ending = each("\u{b}", "\u{c}")
+  expect problems("{complete}\n# Act s. 7{ending}notice 3: Sale notice, wait 30 days")
+    == [Problem { line: 11, message: line_ending }]
+}
