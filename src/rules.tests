@@ -103,3 +103,14 @@ test "a notice can't be lost after a vertical tab or a form feed" {
   expect problems("{complete}\n# Act s. 7{ending}notice 3: Sale notice, wait 30 days")
     == [Problem { line: 11, message: line_ending }]
 }
+
+test "a comment may have any character that isn't a control or a line break, and no other" {
+  for code in 0..=0xffff {
+    char = Char.of(u32(code)) else continue
+    if char == '\n' { continue }
+
+    is_text = char == '\t'
+      or unicode.category(char) is not :control | :line_separator | :paragraph_separator
+    expect (code, problems("# Act{char}s. 7\n{complete}").is_empty()) == (code, is_text)
+  }
+}
