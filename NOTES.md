@@ -44,8 +44,9 @@ SPEC.md leaves these open. Each is settled the way that gives the tenant more ti
 - "Unpaid since" is the date of the debt as it stood on the day before the process began, so a later
   payment that leaves the process running doesn't change it.
 - A unit with no usable rules is reported as stopped even if it's paid up.
-- A rules file with a line that's wrong, unknown or repeated isn't used at all. A line break
-  other than LF or CR LF is wrong, even in a comment, since it could hide the next rule.
+- A rules file with a line that's wrong, unknown or repeated isn't used at all. An odd line break
+  or any other control character but a tab is wrong inside a line, even in a comment, since it could
+  hide the next rule.
 - A unit that doesn't qualify yet gets the date on which it will, but no notices or auction date.
 - `approve` refuses a date before `--on`. It also refuses if a payment or notice is dated after
   `--on` and no later than the auction, so asking about an earlier day can't get around one. It

@@ -139,7 +139,8 @@ fn Draft.finish(self) -> Rules? {
 
 fn Draft.add_line(edit self, source: Source) {
   // An editor may show what follows one of these as a line of its own, though it's in a comment.
-  if ["\r", "\u{85}", "\u{2028}", "\u{2029}"].any(ending => source.text.contains(ending)) {
+  if source.text.replace("\t", " ").has_controls()
+      or ["\u{2028}", "\u{2029}"].any(separator => source.text.contains(separator)) {
     fail BadLine { message: line_ending }
   }
 
@@ -164,7 +165,7 @@ fn Draft.add_line(edit self, source: Source) {
 }
 
 const given_twice = "an earlier line already gives this rule"
-const line_ending = "a line has to end in LF or CR LF"
+const line_ending = "a line has to end in LF or CR LF, and have no control character but a tab"
 const notice_layout = "expected a name and a wait, as in \"Lien notice, wait 14 days\""
 
 const holidays_layout =
