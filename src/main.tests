@@ -137,6 +137,19 @@ test "only an approved auction exits with 0" with scenarios {
   })
 }
 
+test "an option that's given twice is refused, so no answer is taken for another's" with scenarios {
+  (command, option) = each(
+    ("approve example --unit B-201 --unit A-101 --auction 2027-01-13", "--unit"),
+    ("approve example --unit A-101 --auction 2027-01-12 --auction 2027-01-13", "--auction"),
+    ("schedule example --unit C-301 --unit B-202", "--unit"),
+    ("schedule example --unit B-202 --on 2026-12-02", "--on"),
+  )
+  with_example(() => {
+    expect run_command("{command} --on 2027-01-06")
+      == CommandResult { exit_code: 2, stderr: "liens: {option} was given twice (see --help)\n" }
+  })
+}
+
 test "a reader that goes away ends the tool with 141" with scenarios {
   with_example(() => {
     process = start_command("schedule example --on 2027-01-06")
