@@ -48,6 +48,7 @@ SPEC.md leaves these open. Each is settled the way that gives the tenant more ti
   or any other control character but a tab is wrong inside a line, even in a comment, since it could
   hide the next rule.
 - A unit that doesn't qualify yet gets the date on which it will, but no notices or auction date.
+- An option that's given twice is refused, so `--unit` names just one unit.
 - `approve` refuses a date before `--on`. It also refuses if a payment or notice is dated after
   `--on` and no later than the auction, so asking about an earlier day can't get around one. It
   names the last such date as the one to ask again on.

@@ -124,7 +124,7 @@ fn report_error(exit_code: u8, message: Str) -> u8 {
 }
 
 fn main() -> u8 {
-  options = cli.read<Options>("liens") catch e { return cli.report(e) }
+  options = cli.read<Options>("liens", reject_repeats: true) catch e { return cli.report(e) }
   output = run(options.command) catch e {
     return report_error(2, match e {
       io.Error(unreadable) => "{unreadable}"
