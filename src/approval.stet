@@ -1,10 +1,10 @@
 // Decides whether an auction may be held on a date that the manager proposes.
-import ./calendar { Day, more_time_is_enough }
+import ./calendar { CalendarGap, Day, more_time_is_enough }
 import ./eligibility { may_start, owes_enough }
 import ./records { Unit }
 import ./rules { Rules }
 import ./schedule { is_permitted, is_waited_out, known_plan_stands }
-import ./standing { Standing, assess, is_covered, is_standing, names_every_notice }
+import ./standing { Standing, UnknownNotice, assess, is_covered, is_standing, names_every_notice }
 
 pub type Refusal =
   | not_on_schedule
@@ -80,6 +80,13 @@ pub fn decide(unit: Unit, rules: Rules, today: Day, auction: Day) -> Decision {
 
   // There's an answer whenever the rules cover the unit's case and the day of the auction.
   claim if is_covered(unit, rules, today) and rules.calendar.knows(auction) { succeeds }
+
+  // What a stop names is really missing.
+  claim if fails CalendarGap(:unlisted_year(year)) { rules.calendar.lacks_year(year) }
+  claim if fails UnknownNotice(unknown) {
+    unit.notices.has(unknown.sending)
+      and every notice in rules.notices { not unknown.sending.is_of(notice) }
+  }
 
   standing = assess(unit, rules, today)
   refusal = refusal_of(unit, rules, standing, today, auction)
