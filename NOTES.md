@@ -1,7 +1,7 @@
 # Notes
 
 ## Open questions
-SPEC.md leaves these open. Each is settled the way that gives the tenant more time.
+SPEC.md leaves these open. The first four are settled the way that gives the tenant more time.
 
 - **Is a wait of 14 days over on the 14th day, or after it?** After it. The day that it's counted
   from doesn't count either, so after a notice on March 1 the next step may be on March 16. Even a
@@ -13,6 +13,32 @@ SPEC.md leaves these open. Each is settled the way that gives the tenant more ti
   it. The notices that follow it then have to be sent again.
 - **Which came first, if a payment and a notice have the same date?** The notice. So a payment
   that restarts or ends the process cancels that notice too.
+
+These are settled the other way, and could cost a tenant their goods.
+
+- **Should a record that's dated after the auction block it?** It doesn't. A payment in full that's
+  entered in January as 2027-12-28, for 2026-12-28, gets a "Not counted" line, and the auction is
+  approved. Refusing would catch that, but a past auction couldn't then be checked afterward.
+- **Should `approve` refuse an `--on` date that hasn't come?** It never reads the clock. So a notice
+  that's entered ahead of time counts as sent, if `--on` is that late.
+- **Should the records say whose they are?** They name only the unit. If a former tenant's rows are
+  left in, their debt and notices get the next tenant's goods approved for auction. A move-in date
+  in units.csv would stop that.
+- **Should two identical charges both count?** They do, so an export that's pasted twice puts a
+  paid-up tenant on the schedule. The alternative is an id for each row.
+- **Should a file have to show that it's whole?** None does. If a rules file's last notice is lost,
+  or runs into the comment before it, the auction is approved without it. A payments.csv that's cut
+  short loses payments, or reads 480 as 48. The alternative is a required last line, or a count.
+- **Should an amount have to have exactly two decimals?** It needn't, so 1.200 is read as 1.20. And
+  1,200.00 is read as 1 in a row that leaves off a last, ignored column.
+- **Does a notice go stale, or need a business day?** Neither, and the rules can't say otherwise.
+  One that's ten years old, or was sent on a closed day, counts from its date.
+
+This one only stops a unit that could have had a schedule.
+
+- **Should an old debt need old holidays?** With `continues` and `overdue for` in business days, an
+  unbroken debt from 2019 needs `holidays 2019`, though they couldn't move the auction. A year is
+  needed even for a day that's a closed weekday. The alternative is to print no exact start.
 
 ## What must always hold
 1. No auction date is offered or approved before every required wait has run out.
@@ -31,9 +57,9 @@ SPEC.md leaves these open. Each is settled the way that gives the tenant more ti
 - The names of units and notices match whatever their case. A jurisdiction is a file's name.
 - A file of charges, payments or notices is refused if it seems to hide a row: if a cell of several
   lines has both a unit's name and a date between its commas, or a column's name ends in a date.
+- A link that leads out of the folder isn't followed, so facilities can't share rules/ by one.
 - A negative amount is refused. A row of 0.00 is ignored, so it restarts nothing.
 - A credit is a payment, so it restarts the process wherever a partial payment does.
-- A notice that was sent on a closed day counts from that day.
 - A notice that the rules don't name stops the unit if it was sent during the present process, since
   it may be a misspelled one. An older one is ignored.
 - A year's holidays are needed for each day of a wait in business days, for the end of a wait that
