@@ -235,3 +235,110 @@ test "closed days that aren't quoted make no difference to a unit" (case: Case) 
     }
   })
 }
+
+const north_rules = """
+  minimum owed: 100.00
+  overdue for: 30 days
+  partial payment: continues
+  notice 1: Preliminary notice, wait 14 days
+  notice 2: Notice of sale, wait 14 days
+  closed weekdays: saturday, sunday
+  holidays: none
+  """
+
+// Unless a test adds to these files, A-101 may be auctioned on 2027-01-13.
+fn with_site(scene: fn()) {
+  scenarios.run(main, autostart: false, () => {
+    write_file("site/rules/north.txt", north_rules)
+    write_file("site/units.csv", "unit,jurisdiction\nA-101,north\n")
+    write_file(
+      "site/charges.csv",
+      """
+        unit,date,amount
+        A-101,2026-10-01,120.00
+        A-101,2026-11-01,120.00
+        A-101,2026-12-01,120.00
+        A-101,2027-01-01,120.00
+
+        """,
+    )
+    write_file("site/payments.csv", "unit,date,amount\n")
+    write_file(
+      "site/notices.csv",
+      """
+        unit,date,notice
+        A-101,2026-11-02,Preliminary notice
+        A-101,2026-12-29,Notice of sale
+
+        """,
+    )
+    scene()
+  })
+}
+
+fn add_rows(file: Str, rows: Str) {
+  write_file("site/{file}", "{read_file("site/{file}") else panic("the site has that file")}{rows}")
+}
+
+const schedule_site = "schedule site --on 2027-01-06"
+const approve_site = "approve site --on 2027-01-06 --unit A-101 --auction 2027-01-13"
+
+// What `approve_site` prints. `not_counted` is the line about later records, if there is one.
+fn site_report(verdict: Str, not_counted: Str = "") -> Text {
+  """
+    Standing on 2027-01-06
+
+    Unit A-101: ON THE SCHEDULE
+      Balance 480.00
+    {not_counted}  Notices count from 2026-11-01: 100.00 or more unpaid since 2026-10-01
+          rules/north.txt:1: minimum owed: 100.00
+          rules/north.txt:2: overdue for: 30 days
+          rules/north.txt:3: partial payment: continues
+      Preliminary notice: sent on 2026-11-02, wait through 2026-11-16
+          rules/north.txt:4: notice 1: Preliminary notice, wait 14 days
+      Notice of sale: sent on 2026-12-29, wait through 2027-01-12
+          rules/north.txt:5: notice 2: Notice of sale, wait 14 days
+      Earliest auction: 2027-01-13
+          rules/north.txt:5: notice 2: Notice of sale, wait 14 days
+
+    {verdict}
+
+    """
+}
+
+fn bad_record(message: Str) -> CommandResult {
+  CommandResult { exit_code: 2, stderr: "liens: {message}\n" }
+}
+
+test "a former tenant's debt doesn't get the next tenant's goods auctioned" with scenarios {
+  with_site(() => {
+    write_file("site/units.csv", "unit,jurisdiction,tenant since\nA-101,north,2027-01-01\n")
+    expect run_command(each(approve_site, schedule_site)) == bad_record(
+      "charges.csv: the row is dated before its unit's \"tenant since\", 2027-01-01, on line 2"
+    )
+  })
+}
+
+test "even a former tenant's row of 0.00 stops the run" with scenarios {
+  with_site(() => {
+    write_file("site/units.csv", "unit,jurisdiction,tenant since\nA-101,north,2026-10-01\n")
+    add_rows("payments.csv", "A-101,2026-09-30,0.00\n")
+    expect run_command(schedule_site) == bad_record(
+      "payments.csv: the row is dated before its unit's \"tenant since\", 2026-10-01, on line 2"
+    )
+  })
+}
+
+test "a first day's row, a later charge, a 0.00 and another unit block nothing" with scenarios {
+  with_site(() => {
+    write_file(
+      "site/units.csv",
+      "unit,jurisdiction,tenant since\nA-101,north,2026-10-01\nA-102,north,\n",
+    )
+    add_rows("charges.csv", "A-101,2027-02-01,120.00\nA-102,2019-03-01,50.00\n")
+    add_rows("payments.csv", "A-101,2027-02-01,0.00\nA-102,2027-02-01,50.00\n")
+    expect run_command(approve_site) == CommandResult {
+      stdout: site_report("APPROVED: auction on 2027-01-13, unless a payment comes in first"),
+    }
+  })
+}
