@@ -163,3 +163,59 @@ test "every payment that was typed is read, or else the file has a slip and is r
   expect units[0].account.payments
     == List.filled_by(sheet.count, at => entry("2027-01-0{at + 1}", Money.units(100 * (at + 1))))
 }
+
+// Days around a New Year, in order.
+const near_days: List<Text> = ["2025-12-31", "2026-12-30", "2026-12-31", "2027-01-01", "2027-01-02"]
+
+type NearDay = Int where 0 <= it <= 4
+type UnitNumber = Int where 0 <= it <= 1
+
+table RowKind  | file: Str      | last_cell: Str {
+  charge       | "charges.csv"  | "120.00"
+  zero_charge  | "charges.csv"  | "0.00"
+  payment      | "payments.csv" | "5"
+  zero_payment | "payments.csv" | "0"
+  notice       | "notices.csv"  | "Late notice"
+}
+
+data DatedRow { kind: RowKind, unit: UnitNumber, day: NearDay }
+
+fn dated_rows(rows: [DatedRow], file: Str) -> Text {
+  rows
+    .filter(row => row.kind.file == file)
+    .map(row => "u{row.unit},{near_days[row.day]},{row.kind.last_cell}\n")
+    .join("")
+}
+
+test "files are read exactly when every row is the present tenant's, and then none is lost" (
+  since: [NearDay?; 2],
+  drawn_rows: [DatedRow; 3],
+  count: RowCount,
+) {
+  rows = drawn_rows[..count]
+  undated = Files {
+    units: "unit,jurisdiction\nU0,north\nU1,north\n",
+    charges: "unit,date,amount\n{dated_rows(rows, "charges.csv")}",
+    payments: "unit,date,amount\n{dated_rows(rows, "payments.csv")}",
+    notices: "unit,date,notice\n{dated_rows(rows, "notices.csv")}",
+  }
+
+  cells = since.map(day => if day is some(at) { near_days[at] } else { "" })
+  files = Files {
+    ..undated,
+    units: "unit, Tenant Since,jurisdiction\nU0, {cells[0]},north\nU1,{cells[1]},north\n",
+  }
+
+  for file in ["charges.csv", "payments.csv", "notices.csv"] {
+    for at, row in rows.filter(each => each.kind.file == file) {
+      if since[row.unit] is some(first) and row.day < first {
+        expect problem(files).starts_with("{file}: ")
+        expect problem(files).ends_with("{near_days[first]}, on line {at + 2}")
+        return
+      }
+    }
+  }
+
+  expect parse(files).map(unit => (unit.account, unit.notices))
+    == parse(undated).map(unit => (unit.account, unit.notices))
+}
