@@ -21,9 +21,6 @@ These are settled the other way, and could cost a tenant their goods.
   approved. Refusing would catch that, but a past auction couldn't then be checked afterward.
 - **Should `approve` refuse an `--on` date that hasn't come?** It never reads the clock. So a notice
   that's entered ahead of time counts as sent, if `--on` is that late.
-- **Should the records say whose they are?** They name only the unit. If a former tenant's rows are
-  left in, their debt and notices get the next tenant's goods approved for auction. A move-in date
-  in units.csv would stop that.
 - **Should two identical charges both count?** They do, so an export that's pasted twice puts a
   paid-up tenant on the schedule. The alternative is an id for each row.
 - **Should a file have to show that it's whole?** None does. If a rules file's last notice is lost,
@@ -52,13 +49,16 @@ This one only stops a unit that could have had a schedule.
 6. A unit whose rules are missing, incomplete or unreadable gets no dates. Nothing has a default.
    A unit whose rules cover its case isn't stopped.
 7. No payment is overlooked: a row that can't be read, or that names no known unit, stops the run.
+8. No record from before a unit's `tenant since` date ever goes into an answer.
 
 ## Other rules that a user would notice
 - The names of units and notices match whatever their case. A jurisdiction is a file's name.
 - A file of charges, payments or notices is refused if it seems to hide a row: if a cell of several
   lines has both a unit's name and a date between its commas, or a column's name ends in a date.
+- A row from before its unit's `tenant since` stops the run even if it's of 0.00, or if `--unit` names
+  another unit. So does a `tenant since` that's neither blank nor a date.
 - A link that leads out of the folder isn't followed, so facilities can't share rules/ by one.
-- A negative amount is refused. A row of 0.00 is ignored, so it restarts nothing.
+- A negative amount is refused. A row of 0.00 isn't counted, so it restarts nothing.
 - A credit is a payment, so it restarts the process wherever a partial payment does.
 - A notice that the rules don't name stops the unit if it was sent during the present process, since
   it may be a misspelled one. An older one is ignored.

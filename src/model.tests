@@ -49,6 +49,8 @@ type Place = Int where 0 <= it <= 1
 
 data Tenant {
   place: Place,
+  // whether units.csv has a `tenant since`, which is then the day of the first row
+  has_since: Bool,
   charges: [(ModelDay, Amount); 5],
   drawn_payments: ([(ModelDay, Amount); 5], UpToFive),
   sent: [([ModelDay; 3], UpToThree); 3],
@@ -141,6 +143,12 @@ fn Unit.paid_days(self) -> List<Int> {
   @tenant.payments().filter(row => row.1 != :nothing).map(row => Int(row.0))
 }
 
+fn Unit.since_cell(self) -> Text {
+  if not @tenant.has_since { return "" }
+  days = @tenant.charges[..].map(row => Int(row.0)) + @tenant.payments().map(row => Int(row.0))
+  date((days + @all_sent_days()).min() else panic("there are always charges"))
+}
+
 // The rows are in no order of unit or date.
 fn csv_file(last_column: Str, rows: [(Text, Int, Text)]) -> Text {
   shuffled = rows.sorted_by(row => row.1 * 7 % 11)
@@ -148,11 +156,11 @@ fn csv_file(last_column: Str, rows: [(Text, Int, Text)]) -> Text {
 }
 
 pub fn Case.files(self) -> List<(Text, Text)> {
-  var units = "unit,jurisdiction\n"
+  var units = "unit,jurisdiction,tenant since\n"
   var charges = List<(Text, Int, Text)>(), payments = List<(Text, Int, Text)>()
   var notices = List<(Text, Int, Text)>()
   for unit in @units() {
-    units.add("{unit.name},place{unit.tenant.place}\n")
+    units.add("{unit.name},place{unit.tenant.place},{unit.since_cell()}\n")
     for (day, amount) in unit.tenant.charges { charges.push((unit.name, day, amount.text)) }
     for (day, amount) in unit.tenant.payments() {
       payments.push((unit.name.lower_ascii(), day, amount.text))

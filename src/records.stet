@@ -4,6 +4,7 @@ import csv
 import time
 import unicode
 import ./account { Account, Entry }
+import ./calendar { Day, date_of }
 import ./money { Money }
 import ./rules { NoticeName }
 import ./schedule { Sending }
@@ -11,6 +12,7 @@ import ./schedule { Sending }
 pub data Unit {
   name: Text,
   jurisdiction: Text,
+  tenant_since: Day? = none,  // the present tenant's first day, if units.csv gives it
   account: Account = Account {},
   notices: List<Sending> = [],
 }
@@ -20,13 +22,15 @@ pub data Files { units: Text, charges: Text, payments: Text, notices: Text }
 
 pub data BadRecord { file: Text, message: Text }
 
-data UnitRow { unit: Text, jurisdiction: Text }
+data UnitRow { unit: Text, jurisdiction: Text, tenant_since: time.Date? }
 data AmountRow { unit: Text, date: time.Date, amount: Money }
 data NoticeRow { unit: Text, date: time.Date, notice: Text }
 
-UnitRow is csv.Csv
+UnitRow is csv.Csv { tenant_since as "tenant since" }
 AmountRow is csv.Csv
 NoticeRow is csv.Csv
+
+const optional_columns: [Str] = ["tenant since"]
 
 type BadRow { message: Text }
 
@@ -43,7 +47,11 @@ pub fn parse(files: Files) -> List<Unit> {
       fail BadRow { message: "unit \"{row.unit}\" is listed twice" }
     }
 
-    units[key] = Unit { name: row.unit, jurisdiction: row.jurisdiction }
+    units[key] = Unit {
+      name: row.unit,
+      jurisdiction: row.jurisdiction,
+      tenant_since: row.tenant_since?.day_number(),
+    }
   })
 
   each_entry(
@@ -60,7 +68,8 @@ pub fn parse(files: Files) -> List<Unit> {
   )
   each_row<NoticeRow>("notices.csv", files.notices, Set.of(units.keys()), row => {
     edit unit = units.get(unicode.name_key(row.unit)) else fail unknown_unit(row.unit)
-    unit.notices.push(Sending { name: NoticeName(row.notice), day: row.date.day_number() })
+    day = day_in_tenancy(unit, row.date)
+    unit.notices.push(Sending { name: NoticeName(row.notice), day })
   })
 
   units.values()
@@ -68,19 +77,28 @@ pub fn parse(files: Files) -> List<Unit> {
 
 fn unknown_unit(name: Str) -> BadRow { BadRow { message: "unit \"{name}\" isn't in units.csv" } }
 
+// Fails if a row with this date is a former tenant's.
+fn day_in_tenancy(unit: Unit, date: time.Date) -> Day {
+  day = date.day_number()
+  if unit.tenant_since is some(since) and day < since {
+    fail BadRow { message: "the row is dated before its unit's \"tenant since\", {date_of(since)}" }
+  }
+
+  day
+}
+
 fn each_entry(file: Str, text: Str, edit units: Units, add: fn(edit Account, Entry)) {
   // If the whole file can be added up, so can any part of an account.
   var total: Money = 0
   each_row<AmountRow>(file, text, Set.of(units.keys()), row => {
     edit unit = units.get(unicode.name_key(row.unit)) else fail unknown_unit(row.unit)
+    day = day_in_tenancy(unit, row.date)
     if row.amount < 0 { fail BadRow { message: "the amount is negative" } }
     total = total.checked_add(row.amount)
       else fail BadRow { message: "the amounts are too large to add up" }
 
     // A payment of nothing mustn't restart a process.
-    if row.amount > 0 {
-      add(edit unit.account, Entry { day: row.date.day_number(), amount: row.amount })
-    }
+    if row.amount > 0 { add(edit unit.account, Entry { day, amount: row.amount }) }
   })
 }
 
@@ -96,7 +114,7 @@ fn each_row<Row: csv.Csv + Owned>(
     reader.rename_columns(name => name.trim().lower_ascii())
 
     // Without this, a file with one row and no header would pass as having no rows.
-    columns = csv.column_names<Row>()
+    columns = csv.column_names<Row>().filter(column => not optional_columns.has(column))
     if not columns.all(column => reader.names.has(column)) {
       fail BadRecord {
         file,
@@ -121,7 +139,11 @@ fn each_row<Row: csv.Csv + Owned>(
         }
       }
 
-      row = reader.decode<Row>(csv.RecordOptions { trim_cells: true })
+      row = reader.decode<Row>(csv.RecordOptions {
+        trim_cells: true,
+        allow_missing: optional_columns,
+      })
+
       handle(row) catch e {
         fail BadRecord { file, message: "{e.message}, on line {reader.line}" }
       }

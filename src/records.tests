@@ -164,6 +164,17 @@ test "every payment that was typed is read, or else the file has a slip and is r
     == List.filled_by(sheet.count, at => entry("2027-01-0{at + 1}", Money.units(100 * (at + 1))))
 }
 
+test "a unit's tenant since is a date or blank, and its column isn't asked for" {
+  header = "unit,jurisdiction,tenant since\nB-2,north, \n"
+  expect problem(Files { ..sample(), units: "{header}A-1,north," }) == "none"
+
+  cell = each("2027-02-29", "1/1/2027", "none", "null", "-", "2027-01-01 noon")
+  expect problem(Files { ..sample(), units: "{header}A-1,north,{cell}" })
+    == "units.csv: tenant since: must be a date, such as 2026-01-02, on line 3"
+  expect problem(Files { ..sample(), units: "unit,tenant since\n" })
+    == "units.csv: the first line has to name the columns unit, jurisdiction"
+}
+
 // Days around a New Year, in order.
 const near_days: List<Text> = ["2025-12-31", "2026-12-30", "2026-12-31", "2027-01-01", "2027-01-02"]
 
