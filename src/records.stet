@@ -17,6 +17,13 @@ pub data Unit {
   notices: List<Sending> = [],
 }
 
+spec fn Unit.has_no_former_record(self) -> Bool {
+  first = @tenant_since else return true
+  (every charge in @account.charges { charge.day >= first })
+    and (every paid in @account.payments { paid.day >= first })
+    and every sending in @notices { sending.day >= first }
+}
+
 // The text of each file.
 pub data Files { units: Text, charges: Text, payments: Text, notices: Text }
 
@@ -37,10 +44,21 @@ type BadRow { message: Text }
 // The units, by `unicode.name_key`.
 type Units = Map<Text, Unit>
 
+spec fn has_no_former_records(units: Units) -> Bool {
+  every _, unit in units { unit.has_no_former_record() }
+}
+
 // Returns the units in the order that they're listed.
 pub fn parse(files: Files) -> List<Unit> {
+  // No former tenant's record is among a unit's.
+  claim if succeeds {
+    every unit in result { unit.has_no_former_record() }
+  }
+
   var units = Map<Text, Unit>()
   each_row<UnitRow>("units.csv", files.units, Set(), row => {
+    invariant has_no_former_records(units)
+
     key = unicode.name_key(row.unit)
     if key.is_empty() { fail BadRow { message: "the unit is blank" } }
     if units.has(key) {
@@ -67,6 +85,8 @@ pub fn parse(files: Files) -> List<Unit> {
     (edit account, entry) => account.payments.push(entry),
   )
   each_row<NoticeRow>("notices.csv", files.notices, Set.of(units.keys()), row => {
+    invariant has_no_former_records(units)
+
     edit unit = units.get(unicode.name_key(row.unit)) else fail unknown_unit(row.unit)
     day = day_in_tenancy(unit, row.date)
     unit.notices.push(Sending { name: NoticeName(row.notice), day })
@@ -87,10 +107,13 @@ fn day_in_tenancy(unit: Unit, date: time.Date) -> Day {
   day
 }
 
-fn each_entry(file: Str, text: Str, edit units: Units, add: fn(edit Account, Entry)) {
+// It's inline so that the proof of `parse` can see what `add` does.
+inline fn each_entry(file: Str, text: Str, edit units: Units, add: fn(edit Account, Entry)) {
   // If the whole file can be added up, so can any part of an account.
   var total: Money = 0
   each_row<AmountRow>(file, text, Set.of(units.keys()), row => {
+    invariant has_no_former_records(units)
+
     edit unit = units.get(unicode.name_key(row.unit)) else fail unknown_unit(row.unit)
     day = day_in_tenancy(unit, row.date)
     if row.amount < 0 { fail BadRow { message: "the amount is negative" } }
