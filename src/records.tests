@@ -230,3 +230,10 @@ test "files are read exactly when every row is the present tenant's, and then no
   expect parse(files).map(unit => (unit.account, unit.notices))
     == parse(undated).map(unit => (unit.account, unit.notices))
 }
+
+test "a tenant since can't be lost between two ditto marks" {
+  // A-2 has no rows, so nothing else would show that it's gone.
+  units = "unit,tenant,jurisdiction,tenant since\nA-1,,,\nB-2,\",north,2027-01-01\nA-2,\",north,\n"
+  expect problem(Files { ..sample(), units })
+    == "units.csv: a pair of quotes seems to hide another row in a cell, on line 3"
+}
