@@ -1,4 +1,4 @@
-import ./helpers { entry, sending }
+import ./helpers { entry, on, sending }
 
 fn sample() -> Files {
   Files {
@@ -236,4 +236,31 @@ test "a tenant since can't be lost between two ditto marks" {
   units = "unit,tenant,jurisdiction,tenant since\nA-1,,,\nB-2,\",north,2027-01-01\nA-2,\",north,\n"
   expect problem(Files { ..sample(), units })
     == "units.csv: a pair of quotes seems to hide another row in a cell, on line 3"
+}
+
+test "each unit that's read has the tenant since that was typed for it" (sheet: Sheet) {
+  row_end = if sheet.is_cr_lf { "\r\n" } else { "\n" }
+  var text = sheet.line(["unit", "jurisdiction", "tenant since", "memo"]) + row_end
+  for at, memo in sheet.memos {
+    text.add(sheet.line(["U{at}", "north", near_days[at], Text(memo.cell)]) + row_end)
+  }
+
+  no_amounts = "unit,date,amount"
+  files = Files {
+    units: text,
+    charges: no_amounts,
+    payments: no_amounts,
+    notices: "unit,date,notice",
+  }
+
+  units = parse(files) catch _ {
+    // A log's lines begin with dates, as rows do if that column comes first.
+    expect sheet.memos.any(memo => memo.is_slip)
+      or (sheet.memos.has(:call_log) and text.trim().starts_with("tenant since"))
+    return
+  }
+
+  for unit in units {
+    expect [0, 1, 2].any(at => unit.name == "U{at}" and unit.tenant_since == on(near_days[at]))
+  }
 }
