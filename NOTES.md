@@ -55,6 +55,8 @@ This one only stops a unit that could have had a schedule.
 - The names of units and notices match whatever their case. A jurisdiction is a file's name.
 - A file of charges, payments or notices is refused if it seems to hide a row: if a cell of several
   lines has both a unit's name and a date between its commas, or a column's name ends in a date.
+- So is units.csv, if a cell of several lines, between `unit` and `tenant since`, has a date just
+  where a hidden row would have that unit's.
 - A row from before its unit's `tenant since` stops the run even if it's of 0.00, or if `--unit` names
   another unit. So does a `tenant since` that's neither blank nor a date.
 - A link that leads out of the folder isn't followed, so facilities can't share rules/ by one.

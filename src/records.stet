@@ -155,7 +155,8 @@ fn each_row<Row: csv.Csv + Owned>(
 
     while reader.next() {
       if reader.row.all(cell => cell.is_blank()) { continue }
-      if reader.row.any(cell => hides_row(cell, unit_keys)) {
+      if reader.row.any(cell => hides_row(cell, unit_keys))
+          or (columns.has("jurisdiction") and hides_tenant_since(reader.names, reader.row)) {
         fail BadRecord {
           file,
           message: "a pair of quotes seems to hide another row in a cell, on line {reader.line}",
@@ -190,6 +191,23 @@ fn hides_row(cell: Str, unit_keys: Set<Text>) -> Bool {
   parts = cell.split_in(cell_ends)
   parts.any(part => is_date(part.trim()))
     and parts.any(part => unit_keys.has(unicode.name_key(part)))
+}
+
+// In units.csv, such a cell between the two columns gives a unit another row's `tenant since`. Its
+// own is then in the cell's first or last line, as far from the row's end or start as that column.
+fn hides_tenant_since(names: [Text], row: [Text]) -> Bool {
+  (some(unit_at), some(since_at)) =
+    (names.find("unit"), names.find("tenant since")) else return false
+  row[min(unit_at, since_at)..max(unit_at, since_at)].any(cell => {
+    (first_line, some(_)) = cell.cut('\n') else return false
+    hidden = if unit_at < since_at {
+      first_line.split(',').list().reversed().get(names.size - 1 - since_at)
+    } else {
+      cell.cut_last('\n').1?.split(',').get(since_at)
+    }
+
+    hidden is some(part) and is_date(part.trim())
+  })
 }
 
 fn is_date(text: Str) -> Bool { time.Date.parse(text) is not none }
