@@ -342,3 +342,39 @@ test "a first day's row, a later charge, a 0.00 and another unit block nothing" 
     }
   })
 }
+
+test "a payment with the wrong year stops the auction" with scenarios {
+  with_example(() => {
+    payments = "unit,date,amount\nA-101,2026-12-10,40.00\nA-101,2027-12-28,440.00\n"
+    write_file("example/payments.csv", payments)
+    expect approval_of("A-101", "2027-01-13")
+      == (
+        1,
+        "NOT APPROVED: auction on 2027-01-13: a payment or notice is dated 2027-12-28, after the "
+          + "auction. Check its date",
+      )
+  })
+}
+
+const two_not_counted = "  Not counted: 2 payments or notices dated after 2027-01-06\n"
+
+test "the latest record after the auction is the one that's named" with scenarios {
+  with_site(() => {
+    add_rows("payments.csv", "A-101,2027-12-28,480.00\n")
+    add_rows("notices.csv", "A-101,2027-01-14,Notice of sale\n")
+    verdict = "NOT APPROVED: auction on 2027-01-13: a payment or notice is dated 2027-12-28, after "
+      + "the auction. Check its date"
+    expect run_command(approve_site)
+      == CommandResult { exit_code: 1, stdout: site_report(verdict, two_not_counted) }
+  })
+}
+
+test "a record up to the day of the auction is named before one after it" with scenarios {
+  with_site(() => {
+    add_rows("payments.csv", "A-101,2027-12-28,470.00\nA-101,2027-01-13,10.00\n")
+    verdict = "NOT APPROVED: auction on 2027-01-13: a payment or notice is dated 2027-01-13, after "
+      + "2027-01-06. Ask again with --on 2027-01-13"
+    expect run_command(approve_site)
+      == CommandResult { exit_code: 1, stdout: site_report(verdict, two_not_counted) }
+  })
+}
