@@ -56,6 +56,12 @@ pub fn decide(unit: Unit, rules: Rules, today: Day, auction: Day) -> Decision {
   // Nobody's goods are sold if the payments on file leave too little overdue on the day.
   claim if succeeds and result.refusal is none { owes_enough(unit.account, rules, auction) }
 
+  // Nobody's goods are sold while a payment or a notice is left uncounted, whatever its date.
+  claim if succeeds and result.refusal is none {
+    (every paid in unit.account.payments { paid.day <= today })
+      and every sending in unit.notices { sending.day <= today }
+  }
+
   // An approval stands whatever the holidays of the unlisted years turn out to be.
   claim every fuller: Rules {
     if succeeds and result.refusal is none and rules.allows(fuller) {
