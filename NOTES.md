@@ -16,9 +16,6 @@ SPEC.md leaves these open. The first four are settled the way that gives the ten
 
 These are settled the other way, and could cost a tenant their goods.
 
-- **Should a record that's dated after the auction block it?** It doesn't. A payment in full that's
-  entered in January as 2027-12-28, for 2026-12-28, gets a "Not counted" line, and the auction is
-  approved. Refusing would catch that, but a past auction couldn't then be checked afterward.
 - **Should `approve` refuse an `--on` date that hasn't come?** It never reads the clock. So a notice
   that's entered ahead of time counts as sent, if `--on` is that late.
 - **Should two identical charges both count?** They do, so an export that's pasted twice puts a
@@ -50,6 +47,8 @@ This one only stops a unit that could have had a schedule.
    A unit whose rules cover its case isn't stopped.
 7. No payment is overlooked: a row that can't be read, or that names no known unit, stops the run.
 8. No record from before a unit's `tenant since` date ever goes into an answer.
+9. No auction is approved while a payment or notice of that unit is left uncounted, whatever its
+   date.
 
 ## Other rules that a user would notice
 - The names of units and notices match whatever their case. A jurisdiction is a file's name.
@@ -80,3 +79,5 @@ This one only stops a unit that could have had a schedule.
 - `approve` refuses a date before `--on`. It also refuses if a payment or notice is dated after
   `--on` and no later than the auction, so asking about an earlier day can't get around one. It
   names the last such date as the one to ask again on.
+- Only if there's no other reason to refuse does `approve` name the latest payment or notice after
+  the auction. Later charges and rows of 0.00 block nothing.

@@ -1,5 +1,5 @@
 // Decides whether an auction may be held on a date that the manager proposes.
-import ./calendar { CalendarGap, Day, more_time_is_enough }
+import ./calendar { CalendarGap, Day, last_day, more_time_is_enough }
 import ./eligibility { may_start, owes_enough }
 import ./records { Unit }
 import ./rules { Rules }
@@ -14,13 +14,15 @@ pub type Refusal =
   // A payment or notice is dated after today, and no later than the auction. The standing leaves
   // it out, and it might cancel the auction or put it off. This is the day of the last one.
   | later_record(Day)
+  // One is dated after the auction, and may have the wrong date. This is the day of the last one.
+  | record_after_auction(Day)
 
 // The auction is approved if `refusal` is none.
 pub data Decision { standing: Standing, refusal: Refusal? }
 
-spec fn has_record_between(unit: Unit, today: Int, auction: Int) -> Bool {
-  (any paid in unit.account.payments { today < paid.day <= auction })
-    or any sending in unit.notices { today < sending.day <= auction }
+spec fn has_record_between(unit: Unit, after: Int, through: Int) -> Bool {
+  (any paid in unit.account.payments { after < paid.day <= through })
+    or any sending in unit.notices { after < sending.day <= through }
 }
 
 pub fn decide(unit: Unit, rules: Rules, today: Day, auction: Day) -> Decision {
@@ -28,7 +30,7 @@ pub fn decide(unit: Unit, rules: Rules, today: Day, auction: Day) -> Decision {
   claim if succeeds { is_standing(unit, rules, today, result.standing) }
 
   // An auction is approved exactly when it ends a permitted process whose notices have all gone
-  // out.
+  // out, and no payment or notice is dated after today.
   claim if succeeds {
     (result.refusal is none)
       == (result.standing is :scheduled(start, schedule)
@@ -42,7 +44,7 @@ pub fn decide(unit: Unit, rules: Rules, today: Day, auction: Day) -> Decision {
           schedule.steps.map(step => step.day),
           auction,
         )
-        and not has_record_between(unit, today, auction))
+        and not has_record_between(unit, today, last_day))
   }
 
   // Nobody's goods are sold without every notice, or during the wait after any that's on file.
@@ -129,17 +131,18 @@ fn refusal_of(unit: Unit, rules: Rules, standing: Standing, today: Day, auction:
 
   if auction < schedule.auction { return :before_earliest(schedule.auction) }
   if not rules.calendar.is_open(auction) { return :closed_day }
-  :later_record(try last_record_between(unit, today, auction))
+  if last_record_between(unit, today, auction) is some(day) { return :later_record(day) }
+  :record_after_auction(try last_record_between(unit, auction, last_day))
 }
 
-fn last_record_between(unit: Unit, today: Day, auction: Day) -> Day? {
-  claim (result is not none) == has_record_between(unit, today, auction)
+fn last_record_between(unit: Unit, after: Day, through: Day) -> Day? {
+  claim (result is not none) == has_record_between(unit, after, through)
 
   // Asking again on that day leaves nothing out.
   claim if result is some(last) {
-    today < last <= auction and not has_record_between(unit, last, auction)
+    after < last <= through and not has_record_between(unit, last, through)
   }
 
   days = unit.account.payments.map(paid => paid.day) + unit.notices.map(sending => sending.day)
-  days.filter(day => today < day <= auction).max()
+  days.filter(day => after < day <= through).max()
 }

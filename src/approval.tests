@@ -39,3 +39,24 @@ test "the day to ask again on is that of the last record, whatever the order of 
   unit.notices.push(sending("2027-01-25", "Lien notice"))
   expect refusal(unit, "2027-01-21", "2027-01-28") == :later_record(on("2027-01-27"))
 }
+
+test "a payment or any notice after the auction stops it, from the next day to the last" {
+  day = each("2027-01-29", "9999-12-31")
+  var unit = notified_unit()
+  match each("payment", "Lien notice", "Reminder") {
+    "payment" => unit.account.payments.push(entry(day, 0.01))
+    name => unit.notices.push(sending(day, name))
+  }
+
+  expect refusal(unit, each("2027-01-21", "2027-01-28"), "2027-01-28")
+    == :record_after_auction(on(day))
+}
+
+test "every other reason comes before a record after the auction" {
+  unit = notified_unit([entry("2027-12-28", 150)])
+  expect refusal(unit, "2027-01-02", "2027-01-28") == :not_on_schedule
+  expect refusal(unit, "2027-01-19", "2027-01-28") == :notice_not_sent("Lien notice")
+  expect refusal(unit, "2027-01-21", "2027-01-27") == :before_earliest(on("2027-01-28"))
+  expect refusal(unit, "2027-01-21", "2027-01-30") == :closed_day
+  expect refusal(unit, "2027-01-21", "2027-12-28") == :later_record(on("2027-12-28"))
+}

@@ -434,9 +434,14 @@ fn Unit.refusal(self, today: Int, auction: Int) -> Text? {
   closing = @quote([], [auction])
   if not @law.is_open(auction) { return "that isn't a business day\n{closing}" }
 
-  later = try (@paid_days() + @all_sent_days()).filter(day => today < day <= auction).max()
-  "a payment or notice is dated {date(later)}, after {date(today)}. "
-    + "Ask again with --on {date(later)}\n"
+  days = @paid_days() + @all_sent_days()
+  if days.filter(day => today < day <= auction).max() is some(later) {
+    return "a payment or notice is dated {date(later)}, after {date(today)}. "
+      + "Ask again with --on {date(later)}\n"
+  }
+
+  latest = try days.filter(day => day > auction).max()
+  "a payment or notice is dated {date(latest)}, after the auction. Check its date\n"
 }
 
 // Returns the exit code and the output of `approve`.

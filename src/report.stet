@@ -199,6 +199,8 @@ pub fn verdict(unit: Unit, rules: Rules, decision: Decision, today: Day, auction
     :before_earliest(earliest) => "the earliest date is {date_of(earliest)}"
     :closed_day => "that isn't a business day"
     :later_record(day) => "a payment or notice is dated {date_of(day)}, after {date_of(today)}. Ask again with --on {date_of(day)}"
+    :record_after_auction(day) =>
+      "a payment or notice is dated {date_of(day)}, after the auction. Check its date"
   }
 
   report.add_line("NOT APPROVED: auction on {date_of(auction)}: {reason}")
