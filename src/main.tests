@@ -378,3 +378,46 @@ test "a record up to the day of the auction is named before one after it" with s
       == CommandResult { exit_code: 1, stdout: site_report(verdict, two_not_counted) }
   })
 }
+
+test "a payment of twelve hundred isn't read as one" with scenarios {
+  (payments, problem) = each(
+    ("unit,date,amount,memo\nA-101,2027-01-05,1,200.00\n", "seems to go on in the next column"),
+    ("unit,date,amount\nA-101,2027-01-05,1.200\n", "has three digits after its point"),
+  )
+  with_site(() => {
+    write_file("site/payments.csv", payments)
+    expect run_command(each(approve_site, schedule_site))
+      == bad_record("payments.csv: the amount {problem}, so write it as in 1200.00, on line 2")
+  })
+}
+
+test "other amounts are read, even before a cheque's number or a unit's" with scenarios {
+  with_site(() => {
+    write_file("site/units.csv", "unit,jurisdiction\n101,north\n")
+    write_file(
+      "site/charges.csv",
+      "date,amount,unit\n2026-10-01,120,101\n2026-11-01,120.0000,101\n2026-12-01,120.5,101\n",
+    )
+    write_file(
+      "site/payments.csv",
+      """
+        unit,date,amount,cheque
+        101,2026-10-01,120.00,101
+        101,2026-11-02,120,1002
+        101,2026-12-03,100,cash
+
+        """,
+    )
+    write_file("site/notices.csv", "unit,date,notice\n")
+    expect run_command(schedule_site) == CommandResult {
+      stdout: """
+        Standing on 2027-01-06
+
+        Unit 101: owes too little to qualify
+          Balance 20.50, last paid on 2026-12-03
+              rules/north.txt:1: minimum owed: 100.00
+
+        """,
+    }
+  })
+}
