@@ -264,3 +264,49 @@ test "each unit that's read has the tenant since that was typed for it" (sheet: 
     expect [0, 1, 2].any(at => unit.name == "U{at}" and unit.tenant_since == on(near_days[at]))
   }
 }
+
+// How people write an amount. The point or comma goes before the cents.
+table Style     | thousands: Str | point: Str {
+  plain         | ""             | "."
+  commas        | ","            | "."
+  points        | "."            | ","
+  decimal_comma | ""             | ","
+  spaced_commas | ", "           | "."
+}
+
+type Digits = Int where 0 <= it <= 999
+type Cents = Int where 0 <= it <= 99
+
+data TypedAmount { thousands: Digits?, ones: Digits, cents: Cents?, style: Style }
+
+fn TypedAmount.whole(self) -> Int { 1000 * (@thousands else 0) + @ones }
+
+fn TypedAmount.text(self) -> Text {
+  decimals = @cents.map(cents => "{@style.point}{cents.zero_pad(2)}") else ""
+  @whole().with_commas().replace(",", @style.thousands) + decimals
+}
+
+test "an amount is read as it was meant, or else it wasn't written plainly and is refused" (
+  sheet: Sheet,
+  amount: TypedAmount,
+) {
+  // A blank memo that comes last is left off, if the amount's comma has taken its place.
+  var row = sheet.line(["B-2", "2027-01-05", amount.text(), ""])
+  if amount.text().has(',') { row = Text(row.trim_suffix(",")) }
+
+  text = "{sheet.line(["unit", "date", "amount", "memo"])}\n{row}\n"
+  is_charge = each(true, false)
+  files = if is_charge {
+    Files { ..sample(), charges: text }
+  } else {
+    Files { ..sample(), payments: text }
+  }
+
+  account = parse(files)[0].account catch _ {
+    expect amount.text() != TypedAmount { ..amount, style: :plain }.text()
+    return
+  }
+
+  entries = if is_charge { account.charges } else { account.payments }
+  expect entries.sum(each => each.amount.units) == 100 * amount.whole() + (amount.cents else 0)
+}
