@@ -23,8 +23,6 @@ These are settled the other way, and could cost a tenant their goods.
 - **Should a file have to show that it's whole?** None does. If a rules file's last notice is lost,
   or runs into the comment before it, the auction is approved without it. A payments.csv that's cut
   short loses payments, or reads 480 as 48. The alternative is a required last line, or a count.
-- **Should an amount have to have exactly two decimals?** It needn't, so 1.200 is read as 1.20. And
-  1,200.00 is read as 1 in a row that leaves off a last, ignored column.
 - **Does a notice go stale, or need a business day?** Neither, and the rules can't say otherwise.
   One that's ten years old, or was sent on a closed day, counts from its date.
 
@@ -60,6 +58,9 @@ This one only stops a unit that could have had a schedule.
   another unit. So does a `tenant since` that's neither blank nor a date.
 - A link that leads out of the folder isn't followed, so facilities can't share rules/ by one.
 - A negative amount is refused. A row of 0.00 isn't counted, so it restarts nothing.
+- "Two or three digits" after an amount may have spaces around them, and a point with no decimals.
+  A row that's also from before `tenant since` is reported for that.
+- Only charges and payments are checked for unclear amounts. `minimum owed: 1.200` is read as 1.20.
 - A credit is a payment, so it restarts the process wherever a partial payment does.
 - A notice that the rules don't name stops the unit if it was sent during the present process, since
   it may be a misspelled one. An older one is ignored.

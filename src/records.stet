@@ -30,11 +30,13 @@ pub data Files { units: Text, charges: Text, payments: Text, notices: Text }
 pub data BadRecord { file: Text, message: Text }
 
 data UnitRow { unit: Text, jurisdiction: Text, tenant_since: time.Date? }
-data AmountRow { unit: Text, date: time.Date, amount: Money }
+data AmountRow { unit: Text, date: time.Date, amount: Text }
+data AmountCell { amount: Money }
 data NoticeRow { unit: Text, date: time.Date, notice: Text }
 
 UnitRow is csv.Csv { tenant_since as "tenant since" }
 AmountRow is csv.Csv
+AmountCell is csv.Csv
 NoticeRow is csv.Csv
 
 const optional_columns: [Str] = ["tenant since"]
@@ -56,7 +58,7 @@ pub fn parse(files: Files) -> List<Unit> {
   }
 
   var units = Map<Text, Unit>()
-  each_row<UnitRow>("units.csv", files.units, Set(), row => {
+  each_row<UnitRow>("units.csv", files.units, Set(), (row, _) => {
     invariant has_no_former_records(units)
 
     key = unicode.name_key(row.unit)
@@ -84,7 +86,7 @@ pub fn parse(files: Files) -> List<Unit> {
     edit units,
     (edit account, entry) => account.payments.push(entry),
   )
-  each_row<NoticeRow>("notices.csv", files.notices, Set.of(units.keys()), row => {
+  each_row<NoticeRow>("notices.csv", files.notices, Set.of(units.keys()), (row, _) => {
     invariant has_no_former_records(units)
 
     edit unit = units.get(unicode.name_key(row.unit)) else fail unknown_unit(row.unit)
@@ -111,26 +113,57 @@ fn day_in_tenancy(unit: Unit, date: time.Date) -> Day {
 inline fn each_entry(file: Str, text: Str, edit units: Units, add: fn(edit Account, Entry)) {
   // If the whole file can be added up, so can any part of an account.
   var total: Money = 0
-  each_row<AmountRow>(file, text, Set.of(units.keys()), row => {
+  each_row<AmountRow>(file, text, Set.of(units.keys()), (row, reader) => {
     invariant has_no_former_records(units)
 
     edit unit = units.get(unicode.name_key(row.unit)) else fail unknown_unit(row.unit)
     day = day_in_tenancy(unit, row.date)
-    if row.amount < 0 { fail BadRow { message: "the amount is negative" } }
-    total = total.checked_add(row.amount)
+    amount = read_amount(row.amount, reader)
+    total = total.checked_add(amount)
       else fail BadRow { message: "the amounts are too large to add up" }
 
     // A payment of nothing mustn't restart a process.
-    if row.amount > 0 { add(edit unit.account, Entry { day, amount: row.amount }) }
+    if amount > 0 { add(edit unit.account, Entry { day, amount }) }
   })
 }
+
+// Reads the amount of the reader's row, which is `typed`. It fails if that may have had a mark
+// after its thousands, as 1.200 and 1,200.00 do.
+fn read_amount(typed: Str, reader: csv.Reader) -> Money {
+  if typed.cut('.').1 is some(decimals) {
+    if decimals.size == 3 and is_digits(decimals) {
+      fail unclear_amount("has three digits after its point")
+    }
+  } else if ignored_cell_after_amount(reader) is some(cell) {
+    (whole, decimals) = unicode.trim(cell).cut('.')
+    if whole.size is 2 | 3 and is_digits(whole) and is_digits(decimals else "") {
+      fail unclear_amount("seems to go on in the next column")
+    }
+  }
+
+  amount = reader.decode<AmountCell>(csv.RecordOptions { trim_cells: true }).amount
+  if amount < 0 { fail BadRow { message: "the amount is negative" } }
+  amount
+}
+
+fn unclear_amount(problem: Str) -> BadRow {
+  BadRow { message: "the amount {problem}, so write it as in 1200.00" }
+}
+
+fn ignored_cell_after_amount(reader: csv.Reader) -> Str? {
+  next = 1 + try reader.names.find("amount")
+  if try reader.names.get(next) is "unit" | "date" { return none }
+  reader.row[next]
+}
+
+fn is_digits(text: Str) -> Bool { text.bytes.all(byte => byte.is_digit()) }
 
 // `unit_keys` has the units that a row may be about.
 fn each_row<Row: csv.Csv + Owned>(
   file: Str,
   text: Str,
   unit_keys: Set<Text>,
-  handle: fn(Row) fails BadRow,
+  handle: fn(Row, csv.Reader) fails BadRow | csv.RecordError,
 ) {
   {
     var reader = csv.named_reader(text, ',')
@@ -168,8 +201,8 @@ fn each_row<Row: csv.Csv + Owned>(
         allow_missing: optional_columns,
       })
 
-      handle(row) catch e {
-        fail BadRecord { file, message: "{e.message}, on line {reader.line}" }
+      handle(row, reader) catch BadRow(bad) {
+        fail BadRecord { file, message: "{bad.message}, on line {reader.line}" }
       }
     }
   } catch e {

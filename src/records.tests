@@ -30,13 +30,17 @@ test "each row goes to its unit, as a spreadsheet might have saved it" {
   ]
 }
 
+const three_decimals = "the amount has three digits after its point, so write it as in 1200.00"
+
 test "a payment that can't be read or placed is never skipped" {
   (row, message) = each(
     ("C-3,2027-01-01,5", "unit \"C-3\" isn't in units.csv, on line 4"),
     ("A-1,2027-01-01,-5", "the amount is negative, on line 4"),
     ("A-1,2027-01-01,92233720368547758.07", "the amounts are too large to add up, on line 4"),
     ("A-1,2027-01-01,1,200.00", "a row has a different number of cells than the header, on line 4"),
-    ("A-1,2027-01-01,5.005", "amount: must be a number with at most 2 decimal places, on line 4"),
+    ("A-1,2027-01-01,5.005", "{three_decimals}, on line 4"),
+    ("A-1,2027-01-01,5.0005", "amount: must be a number with at most 2 decimal places, on line 4"),
+    ("A-1,2027-01-01,1.2e3", "amount: must be a number with at most 2 decimal places, on line 4"),
     (
       "A-1,2027-01-01,",
       "amount: is empty, but must be a number with at most 2 decimal places, on line 4",
@@ -309,4 +313,41 @@ test "an amount is read as it was meant, or else it wasn't written plainly and i
 
   entries = if is_charge { account.charges } else { account.payments }
   expect entries.sum(each => each.amount.units) == 100 * amount.whole() + (amount.cents else 0)
+}
+
+// `cells` has an amount and a memo.
+fn payment_of(cells: Str) -> Files {
+  Files { ..sample(), payments: "unit,date, Amount ,memo\nA-1,2027-01-05,{cells}\n" }
+}
+
+test "an amount is refused if it has just three digits after its point" {
+  expect problem(payment_of(each("1.200,", " 1.200 ,cash", ".200,", "0.000,", "1.200,50")))
+    == "payments.csv: {three_decimals}, on line 2"
+}
+
+test "an amount with no point is refused before an ignored cell of two or three digits" {
+  files = payment_of("{each("1", "120", "0")},{each("50", "000", " 200.00 ", "20.5", "200.")}")
+  expect problem(files)
+    == "payments.csv: the amount seems to go on in the next column, so write "
+      + "it as in 1200.00, on line 2"
+
+  charges = "date,unit,amount,{each("", "tenant since", "notice")}\n2027-01-05,A-1,1,200\n"
+  expect problem(Files { ..sample(), charges }).starts_with("charges.csv: the amount seems to go")
+}
+
+test "any other amount is read, whatever follows it" {
+  cells = each(
+    "120,{each("", "5", "5.00", "1002", "1002.00", "#101", "101a", "10.5%", "1.2.3", "-10")}",
+    "{each("120.", "120.0", "120.00", "120.0000")},101",
+  )
+  expect parse(payment_of(cells))[1].account.payments == [entry("2027-01-05", 120)]
+
+  payments = "unit,amount,date,cheque\nA-1,120,2027-01-05,101\n"
+  expect parse(Files { ..sample(), payments })[1].account.payments == [entry("2027-01-05", 120)]
+}
+
+test "a former tenant's row is named as one, whatever its amount" {
+  units = "unit,jurisdiction,tenant since\nA-1,north,2027-01-06\nB-2,north,\n"
+  expect problem(Files { ..payment_of(each("1.200,", "1,200.00", "-5,", "5.005,", ",")), units })
+    == "payments.csv: the row is dated before its unit's \"tenant since\", 2027-01-06, on line 2"
 }
