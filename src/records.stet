@@ -111,6 +111,8 @@ fn day_in_tenancy(unit: Unit, date: time.Date) -> Day {
 
 // It's inline so that the proof of `parse` can see what `add` does.
 inline fn each_entry(file: Str, text: Str, edit units: Units, add: fn(edit Account, Entry)) {
+  proved require has_no_former_records(units)
+
   // If the whole file can be added up, so can any part of an account.
   var total: Money = 0
   each_row<AmountRow>(file, text, Set.of(units.keys()), (row, reader) => {
