@@ -1,36 +1,7 @@
 # Notes
 
 ## Open questions
-SPEC.md leaves these open. The first four are settled the way that gives the tenant more time.
-
-- **Is a wait of 14 days over on the 14th day, or after it?** After it. The day that it's counted
-  from doesn't count either, so after a notice on March 1 the next step may be on March 16. Even a
-  wait of 0 days puts the next step on the next day.
-- **Does "owed for 30 days" mean the balance, or the charges in it?** The charges. Payments go to
-  the oldest charges first, and what's left of those that are 30 days overdue has to reach the
-  minimum. A tenant who is always a little behind, but never on the same charge, doesn't qualify.
-- **Which sending counts if a notice went out twice?** The later one, since the tenant may rely on
-  it. The notices that follow it then have to be sent again.
-- **Which came first, if a payment and a notice have the same date?** The notice. So a payment
-  that restarts or ends the process cancels that notice too.
-
-These are settled the other way, and could cost a tenant their goods.
-
-- **Should `approve` refuse an `--on` date that hasn't come?** It never reads the clock. So a notice
-  that's entered ahead of time counts as sent, if `--on` is that late.
-- **Should two identical charges both count?** They do, so an export that's pasted twice puts a
-  paid-up tenant on the schedule. The alternative is an id for each row.
-- **Should a file have to show that it's whole?** None does. If a rules file's last notice is lost,
-  or runs into the comment before it, the auction is approved without it. A payments.csv that's cut
-  short loses payments, or reads 480 as 48. The alternative is a required last line, or a count.
-- **Does a notice go stale, or need a business day?** Neither, and the rules can't say otherwise.
-  One that's ten years old, or was sent on a closed day, counts from its date.
-
-This one only stops a unit that could have had a schedule.
-
-- **Should an old debt need old holidays?** With `continues` and `overdue for` in business days, an
-  unbroken debt from 2019 needs `holidays 2019`, though they couldn't move the auction. A year is
-  needed even for a day that's a closed weekday. The alternative is to print no exact start.
+None.
 
 ## What must always hold
 1. No auction date is offered or approved before every required wait has run out.
@@ -46,20 +17,37 @@ This one only stops a unit that could have had a schedule.
 7. No payment is overlooked: a row that can't be read, or that names no known unit, stops the run.
 8. No record from before a unit's `tenant since` date ever goes into an answer.
 9. No auction is approved while a payment or notice of that unit is left uncounted, whatever its
-   date.
+   date. Those are the ones dated after `--on`, which the report calls "Not counted".
 
 ## Other rules that a user would notice
+The owner has settled these:
+- The tenant gets the whole last day of a wait, and the day that it's counted from doesn't count.
+  So even a wait of 0 days puts the next step on the next day.
+- "Overdue" is the age of the unpaid charges, not of the balance. A tenant who is always a little
+  behind, but never on the same charge, doesn't qualify.
+- A notice that's sent twice counts from the later day, so those after it have to be sent again.
+- A payment comes after a notice of the same date. So one that restarts or ends the process cancels
+  that notice too.
+- The program never reads the clock. A notice that's entered ahead of time counts as sent, if `--on`
+  is that late.
+- Two identical charges both count.
+- No file has to show that it's whole.
+- A notice doesn't go stale, and counts if it was sent on a closed day.
+- An old debt may need old years' holidays. With `continues` and `overdue for` in business days, an
+  unbroken debt from 2019 needs `holidays 2019`. A year is needed even for a closed weekday.
+
+The rest:
 - The names of units and notices match whatever their case. A jurisdiction is a file's name.
 - A file of charges, payments or notices is refused if it seems to hide a row: if a cell of several
   lines has both a unit's name and a date between its commas, or a column's name ends in a date.
 - So is units.csv, if a cell of several lines, between `unit` and `tenant since`, has a date just
   where a hidden row would have that unit's.
-- A row from before its unit's `tenant since` stops the run even if it's of 0.00, or if `--unit` names
-  another unit. So does a `tenant since` that's neither blank nor a date.
+- A row from before its unit's `tenant since` is reported as such whatever its amount, even 0.00. It
+  stops the run even if `--unit` names another unit. So does a `tenant since` that's neither blank
+  nor a date.
 - A link that leads out of the folder isn't followed, so facilities can't share rules/ by one.
 - A negative amount is refused. A row of 0.00 isn't counted, so it restarts nothing.
-- "Two or three digits" after an amount may have spaces around them, and a point with no decimals.
-  A row that's also from before `tenant since` is reported for that.
+- The two or three digits that get an amount refused may have spaces around them, or end in a point.
 - Only charges and payments are checked for unclear amounts. `minimum owed: 1.200` is read as 1.20.
 - A credit is a payment, so it restarts the process wherever a partial payment does.
 - A notice that the rules don't name stops the unit if it was sent during the present process, since
