@@ -108,6 +108,7 @@ pub fn decide(unit: Unit, rules: Rules, today: Day, auction: Day) -> Decision {
         is_permitted(fuller, unit.notices, start.day, today, days, auction)
       }
     } by {
+      // A wait that's over on one day is over on every later one.
       more_time_is_enough(fuller.calendar, fuller.notices[fuller.notices.size - 1].wait)
     }
 
