@@ -242,6 +242,14 @@ test "a tenant since can't be lost between two ditto marks" {
     == "units.csv: a pair of quotes seems to hide another row in a cell, on line 3"
 }
 
+test "a memo whose line is too short to be part of a row hides no tenant since" {
+  units = each(
+    "unit,memo,tenant since,jurisdiction\nA-1,\"2027-01-02, called\nout\",2026-12-01,\nB-2,,,",
+    "tenant since,memo,unit,jurisdiction\n2026-12-01,\"called on\n2027-01-02\",A-1,\n,,B-2,",
+  )
+  expect parse(Files { ..sample(), units })[0].tenant_since == on("2026-12-01")
+}
+
 test "each unit that's read has the tenant since that was typed for it" (sheet: Sheet) {
   row_end = if sheet.is_cr_lf { "\r\n" } else { "\n" }
   var text = sheet.line(["unit", "jurisdiction", "tenant since", "memo"]) + row_end
