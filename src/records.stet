@@ -233,16 +233,21 @@ fn hides_row(cell: Str, unit_keys: Set<Text>) -> Bool {
 fn hides_tenant_since(names: [Text], row: [Text]) -> Bool {
   (some(unit_at), some(since_at)) =
     (names.find("unit"), names.find("tenant since")) else return false
-  row[min(unit_at, since_at)..max(unit_at, since_at)].any(cell => {
-    (first_line, some(_)) = cell.cut('\n') else return false
-    hidden = if unit_at < since_at {
-      first_line.split(',').list().reversed().get(names.size - 1 - since_at)
-    } else {
-      cell.cut_last('\n').1?.split(',').get(since_at)
-    }
+  for at in min(unit_at, since_at)..max(unit_at, since_at) {
+    (_, some(last_line)) = row[at].cut_last('\n') else continue
 
-    hidden is some(part) and is_date(part.trim())
-  })
+    // A line with too few commas to reach from this cell to there is no part of a row.
+    if unit_at < since_at {
+      cells = row[at].cut('\n').0.split(',').list()
+      extra = cells.size - (names.size - at)
+      if extra >= 0 and is_date(cells[extra + since_at - at].trim()) { return true }
+    } else {
+      cells = last_line.split(',').list()
+      if cells.size > at and is_date(cells[since_at].trim()) { return true }
+    }
+  }
+
+  false
 }
 
 fn is_date(text: Str) -> Bool { time.Date.parse(text) is not none }
