@@ -1,7 +1,10 @@
 # Notes
 
 ## Open questions
-None.
+- Should `plan` allow for notices that are sent on closed days? It plans business days only, as
+  `schedule` does, but `approve` counts a notice that was sent on a closed day. So a unit that has
+  missed a last day, or was given a later earliest date, can sometimes still be approved that way.
+  Rules 10 and 12 are taken to be about notices that go out on business days.
 
 ## What must always hold
 1. No auction date is offered or approved before every required wait has run out.
@@ -18,6 +21,10 @@ None.
 8. No record from before a unit's `tenant since` date ever goes into an answer.
 9. No auction is approved while a payment or notice of that unit is left uncounted, whatever its
    date. Those are the ones dated after `--on`, which the report calls "Not counted".
+10. If nothing more is paid and each notice goes out on the last day that `plan` gives, `approve`
+    accepts the sale on the sale day. If any goes out on a later business day, it doesn't.
+11. A unit is `READY` exactly when `approve` accepts it for the same two dates.
+12. No unit that `plan` gives a later earliest date could have made the sale day.
 
 ## Other rules that a user would notice
 The owner has settled these:
@@ -48,7 +55,7 @@ The rest:
 - A link that leads out of the folder isn't followed, so facilities can't share rules/ by one.
 - A negative amount is refused. A row of 0.00 isn't counted, so it restarts nothing.
 - The two or three digits that get an amount refused may have spaces around them, or end in a point.
-- Only charges and payments are checked for unclear amounts. `minimum owed: 1.200` is read as 1.20.
+- A `minimum owed` with exactly three digits after its point is a wrong line, as 1,200 is.
 - A credit is a payment, so it restarts the process wherever a partial payment does.
 - A notice that the rules don't name stops the unit if it was sent during the present process, since
   it may be a misspelled one. An older one is ignored.
@@ -63,10 +70,17 @@ The rest:
 - A rules file with a line that's wrong, unknown or repeated isn't used at all. An odd line break
   or any other control character but a tab is wrong inside a line, even in a comment, since it could
   hide the next rule.
-- A unit that doesn't qualify yet gets the date on which it will, but no notices or auction date.
+- In `schedule`, a unit that doesn't qualify yet gets the date on which it will, but no notices or
+  auction date. `plan` plans it from that date, with every notice still to send.
 - An option that's given twice is refused, so `--unit` names just one unit.
 - `approve` refuses a date before `--on`. It also refuses if a payment or notice is dated after
   `--on` and no later than the auction, so asking about an earlier day can't get around one. It
   names the last such date as the one to ask again on.
 - Only if there's no other reason to refuse does `approve` name the latest payment or notice after
   the auction. Later charges and rows of 0.00 block nothing.
+- `plan` leaves out a unit that owes too little on the `--on` date, whatever its later records.
+- A sale day before `--on` isn't an error in `plan`. It's before each unit's earliest date.
+- `plan` needs the years that `schedule` does. Then it tries its reasons in order, and needs a year
+  only when it gets to it: none for a later record, then those of the earliest auction (even for a
+  unit that doesn't qualify yet), then the sale day's, then those of each day that's tried for a
+  last day, and of the wait from that day.
