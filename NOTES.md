@@ -55,7 +55,6 @@ The rest:
 - A link that leads out of the folder isn't followed, so facilities can't share rules/ by one.
 - A negative amount is refused. A row of 0.00 isn't counted, so it restarts nothing.
 - The two or three digits that get an amount refused may have spaces around them, or end in a point.
-- A `minimum owed` with exactly three digits after its point is a wrong line, as 1,200 is.
 - A credit is a payment, so it restarts the process wherever a partial payment does.
 - A notice that the rules don't name stops the unit if it was sent during the present process, since
   it may be a misspelled one. An older one is ignored.

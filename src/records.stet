@@ -5,7 +5,7 @@ import time
 import unicode
 import ./account { Account, Entry }
 import ./calendar { Day, date_of }
-import ./money { Money }
+import ./money { Money, has_three_decimals }
 import ./rules { NoticeName }
 import ./schedule { Sending }
 
@@ -132,11 +132,8 @@ inline fn each_entry(file: Str, text: Str, edit units: Units, add: fn(edit Accou
 // Reads the amount of the reader's row, which is `typed`. It fails if that may have had a mark
 // after its thousands, as 1.200 and 1,200.00 do.
 fn read_amount(typed: Str, reader: csv.Reader) -> Money {
-  if typed.cut('.').1 is some(decimals) {
-    if decimals.size == 3 and is_digits(decimals) {
-      fail unclear_amount("has three digits after its point")
-    }
-  } else if ignored_cell_after_amount(reader) is some(cell) {
+  if has_three_decimals(typed) { fail unclear_amount("has three digits after its point") }
+  if not typed.has('.') and ignored_cell_after_amount(reader) is some(cell) {
     (whole, decimals) = unicode.trim(cell).cut('.')
     if whole.size is 2 | 3 and is_digits(whole) and is_digits(decimals else "") {
       fail unclear_amount("seems to go on in the next column")

@@ -2,7 +2,7 @@
 import time
 import unicode
 import ./calendar { Calendar, Counting, Day, Wait, Weekday }
-import ./money { Money }
+import ./money { Money, has_three_decimals }
 
 // A line of the file as it was written, with its comment, to quote as the reason for a date.
 pub data Source { line: Int, text: Text }
@@ -210,7 +210,10 @@ fn Draft.add_holidays(edit self, written_year: Str, value: Str, source: Source) 
 }
 
 fn parse_minimum(value: Str) -> Money {
-  if Money.read(value) is some(amount) and amount > 0 { return amount }
+  if not has_three_decimals(value) and Money.read(value) is some(amount) and amount > 0 {
+    return amount
+  }
+
   fail BadLine { message: "expected an amount such as 100.00, or 0.01 if any debt is enough" }
 }
 

@@ -91,6 +91,16 @@ test "a value that's unclear isn't guessed at" {
   expect problems(line) is [Problem { line: some(1), .. }]
 }
 
+test "a minimum of twelve hundred isn't read as one" {
+  written = each("1,200", "1.200", "1.200 ", "+1.200", "100.000", ".200")
+  message = "expected an amount such as 100.00, or 0.01 if any debt is enough"
+  expect problems(complete.replace("100.5", written)) == [Problem { line: 3, message }]
+}
+
+test "a minimum may have any other number of decimals" {
+  expect parse(complete.replace("100.5", each("12", "12.0", "12.00", "12.0000"))).minimum == 12
+}
+
 test "a notice can't be lost in the comment before it" {
   ending = each("\r", "\u{85}", "\u{2028}", "\u{2029}")
   expect problems("{complete}\n# Act s. 7{ending}notice 3: Sale notice, wait 30 days")
