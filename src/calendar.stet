@@ -188,6 +188,34 @@ fn Calendar.business_days_after(self, start: Day, count: Size) -> Day {
   day
 }
 
+// Returns the latest business day from which the wait has run out on `next`. The caller has to know
+// that there is one, since the count can't go back past the year 0.
+pub fn Calendar.last_start(self, wait: Wait, next: Day) -> Day {
+  too_late: Int = match wait.counting {
+    :every_day => next - wait.days
+    :business_days => @business_days_before(next, wait.days)
+    :ending_on_business_day => @business_day_before(next) - wait.days + 1
+  }
+
+  start = @business_day_before(too_late)
+
+  // `approve` will count this wait forwards, and may then meet a year that was skipped above.
+  _ = @after_wait(wait, start)
+  start
+}
+
+fn Calendar.business_day_before(self, end: Int) -> Day {
+  var day = Day(end - 1)
+  while not @is_open(day) { day -= 1 }
+  day
+}
+
+fn Calendar.business_days_before(self, end: Day, count: Size) -> Day {
+  var day = end
+  for _ in 0..count { day = @business_day_before(day) }
+  day
+}
+
 // A wait that has run out stays so, and would have too if it had started earlier.
 pub proof fn more_time_is_enough(calendar: Calendar, wait: Wait) {
   claim every start: Int, day: Int, earlier: Int, later: Int {

@@ -44,3 +44,32 @@ test "a wait can't go past the last date" {
   expect after(1, :every_day, "9999-12-29") == "9999-12-31"
   expect after(each(2, 1 << 56), :every_day, "9999-12-29") fails :after_year_9999
 }
+
+fn last_start(days: Size, counting: Counting, next: Str) -> Text {
+  "{date_of(office().last_start(Wait { days, counting }, on(next)))}"
+}
+
+test "a wait's last start leaves all of it before the next step, and is a business day" {
+  expect last_start(14, :every_day, "2027-03-16") == "2027-03-01"
+  expect last_start(14, :every_day, "2027-02-02") == "2027-01-15"
+  expect last_start(2, :business_days, "2027-01-20") == "2027-01-14"
+  expect last_start(0, each(Counting.all), "2027-01-19") == "2027-01-15"
+}
+
+test "a wait that has to end on a business day may have to start sooner" {
+  expect last_start(4, :every_day, "2027-01-19") == "2027-01-14"
+  expect last_start(4, :ending_on_business_day, "2027-01-19") == "2027-01-11"
+}
+
+test "counting back needs the years of the start and its wait, and no others" {
+  expect last_start(5, each(Counting.all), "2027-01-04") fails :unlisted_year(2026)
+
+  // The start is Friday, 2027-11-26, and 400 days from then is Saturday, 2028-12-30.
+  calendar = Calendar { ..office(), listed_years: Set.of([2027, 2029]) }
+  next = on("2029-01-02")
+  expect calendar.last_start(Wait { days: 400, counting: :every_day }, next) == on("2027-11-26")
+  expect calendar.last_start(
+    Wait { days: 400, counting: :ending_on_business_day },
+    next,
+  ) fails :unlisted_year(2028)
+}
