@@ -20,7 +20,7 @@ pub type Refusal =
 // The auction is approved if `refusal` is none.
 pub data Decision { standing: Standing, refusal: Refusal? }
 
-spec fn has_record_between(unit: Unit, after: Int, through: Int) -> Bool {
+pub spec fn has_record_between(unit: Unit, after: Int, through: Int) -> Bool {
   (any paid in unit.account.payments { after < paid.day <= through })
     or any sending in unit.notices { after < sending.day <= through }
 }
@@ -136,7 +136,7 @@ fn refusal_of(unit: Unit, rules: Rules, standing: Standing, today: Day, auction:
   :record_after_auction(try last_record_between(unit, auction, last_day))
 }
 
-fn last_record_between(unit: Unit, after: Day, through: Day) -> Day? {
+pub fn last_record_between(unit: Unit, after: Day, through: Day) -> Day? {
   claim (result is not none) == has_record_between(unit, after, through)
 
   // Asking again on that day leaves nothing out.
