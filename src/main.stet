@@ -40,6 +40,9 @@ ApproveOptions is cli.Cli {
 
 type NoSuchUnit { name: Text }
 
+// Why a unit is stopped for lack of rules.
+type Stop { reasons: List<Text> }
+
 // `is_ok` is false if a unit was stopped or an auction was refused.
 type Output { text: Text, is_ok: Bool }
 
@@ -48,52 +51,61 @@ fn find_unit(units: [Unit], name: Str) -> Unit {
   units.first_where(unit => unicode.name_key(unit.name) == key) else fail NoSuchUnit { name }
 }
 
-fn stop(unit: Unit, reasons: [Text], today: Day) -> Output {
-  Output { text: report.stopped(unit, reasons, today), is_ok: false }
+// Calls `visit` with each unit and its law, or with just the one that's named.
+fn each_unit(folder: Path, only: Text?, visit: fn(Unit, Law)) {
+  var units = facility.read_units(folder)
+  if only is some(name) { units = [find_unit(units, name)] }
+
+  var laws = Map<Text, Law>()
+  for unit in units {
+    law = laws.get_or_insert_by(
+      unit.jurisdiction,
+      () => facility.read_law(folder, unit.jurisdiction),
+    )
+    visit(unit, law)
+  }
 }
 
-// Calls `answer` with the unit's rules. If there are none, or they don't cover its case, the unit
-// is reported as stopped.
-fn unless_stopped(
+// Calls `answer` with the unit's rules. It fails with a Stop if there are none, or they don't cover
+// its case.
+fn by_rules<T>(
   unit: Unit,
   law: Law,
-  today: Day,
-  answer: fn(Rules) -> Output fails CalendarGap | UnknownNotice,
-) -> Output {
+  answer: fn(Rules) -> T fails CalendarGap | UnknownNotice,
+) -> T {
   match law {
-    :unknown(reasons) => stop(unit, reasons, today)
+    :unknown(reasons) => fail Stop { reasons }
     :known(rules) => answer(rules) catch e {
       reason = match e {
         CalendarGap(gap) => report.gap_reason(unit, gap)
         UnknownNotice(unknown) => report.unknown_notice_reason(unit, unknown)
       }
 
-      stop(unit, [reason], today)
+      fail Stop { reasons: [reason] }
     }
   }
 }
 
-fn schedule(folder: Path, options: ScheduleOptions) -> Output {
-  var units = facility.read_units(folder)
-  if options.unit is some(name) { units = [find_unit(units, name)] }
+fn stopped(unit: Unit, stop: Stop, today: Day) -> Output {
+  Output { text: report.stopped(unit, stop.reasons, today), is_ok: false }
+}
 
+fn schedule(folder: Path, options: ScheduleOptions) -> Output {
   today = options.on.day_number()
-  var laws = Map<Text, Law>(), output = Output { text: "Standing on {options.on}\n", is_ok: true }
-  for unit in units {
-    law = laws.get_or_insert_by(
-      unit.jurisdiction,
-      () => facility.read_law(folder, unit.jurisdiction),
-    )
-    section = unless_stopped(unit, law, today, rules => {
+  var output = Output { text: "Standing on {options.on}\n", is_ok: true }
+  each_unit(folder, options.unit, (unit, law) => {
+    section = by_rules(unit, law, rules => {
       Output {
         text: report.describe(unit, rules, standing.assess(unit, rules, today), today),
         is_ok: true,
       }
-    })
+    }) catch stop {
+      stopped(unit, stop, today)
+    }
 
     output.text.add("\n{section.text}")
     if not section.is_ok { output.is_ok = false }
-  }
+  })
 
   output
 }
@@ -102,12 +114,14 @@ fn approve(folder: Path, options: ApproveOptions) -> Output {
   unit = find_unit(facility.read_units(folder), options.unit)
   today = options.on.day_number()
   auction = options.auction.day_number()
-  section = unless_stopped(unit, facility.read_law(folder, unit.jurisdiction), today, rules => {
+  section = by_rules(unit, facility.read_law(folder, unit.jurisdiction), rules => {
     decision = approval.decide(unit, rules, today, auction)
     description = report.describe(unit, rules, decision.standing, today)
     verdict = report.verdict(unit, rules, decision, today, auction)
     Output { text: "{description}\n{verdict}", is_ok: decision.refusal is none }
-  })
+  }) catch stop {
+    stopped(unit, stop, today)
+  }
 
   Output { ..section, text: "Standing on {options.on}\n\n{section.text}" }
 }
