@@ -10,6 +10,7 @@ import ./facility { Law }
 import ./records { BadRecord, Unit }
 import ./report
 import ./rules { Rules }
+import ./sale
 import ./standing { UnknownNotice }
 
 // Schedules lien notices for overdue storage units, by the rules that you supply. FOLDER holds
@@ -19,6 +20,7 @@ data Options { command: Command }
 type Command =
   | schedule(folder: cli.File, ScheduleOptions)  // print each unit's standing and dates
   | approve(folder: cli.File, ApproveOptions)    // say whether an auction may be held on a date
+  | plan(folder: cli.File, PlanOptions)          // say which units can be sold on a fixed day
 
 data ScheduleOptions {
   on: time.Date,  // the date to work out the standing for, as YYYY-MM-DD
@@ -31,11 +33,21 @@ data ApproveOptions {
   auction: time.Date,  // the proposed date of the auction
 }
 
+data PlanOptions {
+  on: time.Date,       // the date to work out the standing for, as YYYY-MM-DD
+  auction: time.Date,  // the day of the sale
+  unit: Text?,         // plan only this unit
+}
+
 Options is cli.Cli { command as "COMMAND" }
 ScheduleOptions is cli.Cli { on as "--on DATE", unit as "--unit UNIT" }
 
 ApproveOptions is cli.Cli {
   on as "--on DATE", unit as "--unit UNIT", auction as "--auction DATE"
+}
+
+PlanOptions is cli.Cli {
+  on as "--on DATE", auction as "--auction DATE", unit as "--unit UNIT"
 }
 
 type NoSuchUnit { name: Text }
@@ -126,10 +138,29 @@ fn approve(folder: Path, options: ApproveOptions) -> Output {
   Output { ..section, text: "Standing on {options.on}\n\n{section.text}" }
 }
 
+fn plan(folder: Path, options: PlanOptions) -> Output {
+  today = options.on.day_number()
+  auction = options.auction.day_number()
+  var groups = report.Groups()
+  each_unit(folder, options.unit, (unit, law) => {
+    by_rules(unit, law, rules => {
+      groups.add(unit, rules, sale.outlook(unit, rules, today, auction), today)
+    }) catch stop {
+      groups.add_stopped(unit, stop.reasons, today)
+    }
+  })
+
+  Output {
+    text: "Plan on {options.on} for an auction on {options.auction}\n{groups.text()}",
+    is_ok: not groups.has_stopped(),
+  }
+}
+
 fn run(command: Command) -> Output {
   match command {
     :schedule(folder, options) => schedule(folder.path(), options)
     :approve(folder, options) => approve(folder.path(), options)
+    :plan(folder, options) => plan(folder.path(), options)
   }
 }
 

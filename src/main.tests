@@ -93,9 +93,9 @@ test "bad records or arguments print no dates at all" with scenarios {
   })
 }
 
-test "neither command goes on without one of the four files" with scenarios {
+test "no command goes on without one of the four files" with scenarios {
   lost = each("units.csv", "charges.csv", "payments.csv", "notices.csv")
-  command = each("schedule f", "approve f --auction 2027-01-13")
+  command = each("schedule f", "approve f --auction 2027-01-13", "plan f --auction 2027-01-13")
   scenarios.run(main, autostart: false, () => {
     for (name, bytes) in example_files {
       if name != lost { write_file("f/{name}", bytes) }
@@ -141,6 +141,7 @@ test "an option that's given twice is refused, so no answer is taken for another
   (command, option) = each(
     ("approve example --unit B-201 --unit A-101 --auction 2027-01-13", "--unit"),
     ("approve example --unit A-101 --auction 2027-01-12 --auction 2027-01-13", "--auction"),
+    ("plan example --auction 2027-01-12 --auction 2027-01-13", "--auction"),
     ("schedule example --unit C-301 --unit B-202", "--unit"),
     ("schedule example --unit B-202 --on 2026-12-02", "--on"),
   )
@@ -420,4 +421,318 @@ test "other amounts are read, even before a cheque's number or a unit's" with sc
         """,
     }
   })
+}
+
+const plan_north = """
+  minimum owed: 100.00
+  overdue for: 30 days
+  partial payment: continues
+  notice 1: Preliminary notice, wait 14 days
+  notice 2: Notice of sale, wait 15 business days
+  closed weekdays: saturday, sunday
+  holidays 2026: 11-26, 12-25
+  holidays 2027: 01-01, 01-18, 02-15
+  """
+
+const plan_south = """
+  minimum owed: 50.00
+  overdue for: 10 days
+  partial payment: restarts notices
+  notice 1: Default notice, wait 10 days ending on a business day
+  notice 2: First ad, wait 6 days
+  notice 3: Second ad, wait 7 days
+  closed weekdays: sunday
+  holidays: none
+  """
+
+// Each argument has the rows of one file, without its header.
+fn with_rows(units: [Str], charges: [Str], payments: [Str], notices: [Str], scene: fn()) {
+  scenarios.run(main, autostart: false, () => {
+    write_file("site/rules/north.txt", plan_north)
+    write_file("site/rules/south.txt", plan_south)
+    write_file("site/units.csv", "unit,jurisdiction\n{units.join("\n")}\n")
+    write_file("site/charges.csv", "unit,date,amount\n{charges.join("\n")}\n")
+    write_file("site/payments.csv", "unit,date,amount\n{payments.join("\n")}\n")
+    write_file("site/notices.csv", "unit,date,notice\n{notices.join("\n")}\n")
+    scene()
+  })
+}
+
+test "a plan gives its groups in order, and counts them" with scenarios {
+  with_rows(
+    ["C-1,east", "A-3,north", "B-1,south", "A-2,north", "A-4,north", "A-1,north", "A-5,north"],
+    [
+      "A-3,2026-12-15,120.00", "B-1,2026-11-01,170.00", "A-2,2026-11-01,120.00",
+      "A-4,2026-11-01,120.00", "A-1,2026-10-01,240.00", "A-5,2026-11-01,120.00",
+      "A-5,2027-01-07,120.00",
+    ],
+    ["A-4,2026-12-01,120.00", "A-1,2026-12-10,40.00", "A-5,2026-12-01,21.00"],
+    [
+      "A-3,2027-01-04,Preliminary notice",
+      "A-2,2026-12-28,Preliminary notice",
+      "A-1,2026-11-02,Preliminary notice",
+      "A-1,2026-12-18,Notice of sale",
+    ],
+    () => {
+      expect run_command("plan site --on 2027-01-06 --auction 2027-02-10") == CommandResult {
+        exit_code: 1,
+        stdout: """
+          Plan on 2027-01-06 for an auction on 2027-02-10
+
+          Unit A-1: READY
+            Balance 200.00, last paid on 2026-12-10
+
+          Unit B-1: NEEDS NOTICES
+            Balance 170.00
+            Default notice: send from 2027-01-06 to 2027-01-15
+                rules/south.txt:4: notice 1: Default notice, wait 10 days ending on a business day
+            First ad: send after that wait, by 2027-01-26
+                rules/south.txt:5: notice 2: First ad, wait 6 days
+            Second ad: send after that wait, by 2027-02-02
+                rules/south.txt:6: notice 3: Second ad, wait 7 days
+
+          Unit A-2: NEEDS NOTICES
+            Balance 120.00
+            Notice of sale: send from 2027-01-12 to 2027-01-19
+                rules/north.txt:5: notice 2: Notice of sale, wait 15 business days
+
+          Unit A-3: NOT THAT DAY
+            Balance 120.00
+            The earliest date is 2027-02-24
+
+          Unit C-1: STOPPED, for lack of rules
+            Balance 0.00
+            rules/east.txt: no such file or folder
+
+          1 ready, 2 needing notices, 1 not that day, 1 stopped, 2 left out
+
+          """,
+      }
+    },
+  )
+}
+
+test "a notice's first day may be its last, and a day later is too late" with scenarios {
+  with_rows(
+    ["B-2,south", "B-1,south"],
+    ["B-2,2026-11-01,170.00", "B-1,2026-11-01,170.00"],
+    ["B-2,2027-01-06,20.00"],
+    ["B-2,2026-11-12,Default notice", "B-2,2026-12-01,First ad", "B-2,2026-12-08,Second ad"],
+    () => {
+      expect run_command("plan site --on 2027-01-06 --auction 2027-02-02") == CommandResult {
+        stdout: """
+          Plan on 2027-01-06 for an auction on 2027-02-02
+
+          Unit B-1: NEEDS NOTICES
+            Balance 170.00
+            Default notice: send from 2027-01-06 to 2027-01-06
+                rules/south.txt:4: notice 1: Default notice, wait 10 days ending on a business day
+            First ad: send after that wait, by 2027-01-18
+                rules/south.txt:5: notice 2: First ad, wait 6 days
+            Second ad: send after that wait, by 2027-01-25
+                rules/south.txt:6: notice 3: Second ad, wait 7 days
+
+          Unit B-2: NOT THAT DAY
+            Balance 150.00, last paid on 2027-01-06
+            The earliest date is 2027-02-03
+
+          0 ready, 1 needing notices, 1 not that day, 0 stopped, 0 left out
+
+          """,
+      }
+    },
+  )
+}
+
+test "the most urgent notice comes first, and ties keep their order" with scenarios {
+  with_rows(
+    ["B-2,south", "A-3,north", "B-1,south", "A-2,north"],
+    [
+      "B-2,2026-11-01,170.00", "A-3,2026-12-15,120.00", "B-1,2026-11-01,170.00",
+      "A-2,2026-11-01,120.00",
+    ],
+    ["B-2,2027-01-06,20.00"],
+    [
+      "B-2,2026-11-12,Default notice",
+      "B-2,2026-12-01,First ad",
+      "B-2,2026-12-08,Second ad",
+      "A-3,2027-01-04,Preliminary notice",
+      "A-2,2026-12-28,Preliminary notice",
+    ],
+    () => {
+      expect run_command("plan site --on 2027-01-06 --auction 2027-03-02") == CommandResult {
+        stdout: """
+          Plan on 2027-01-06 for an auction on 2027-03-02
+
+          Unit A-3: NEEDS NOTICES
+            Balance 120.00
+            Preliminary notice: send from 2027-01-15 to 2027-01-21
+                rules/north.txt:4: notice 1: Preliminary notice, wait 14 days
+            Notice of sale: send after that wait, by 2027-02-05
+                rules/north.txt:5: notice 2: Notice of sale, wait 15 business days
+
+          Unit B-2: NEEDS NOTICES
+            Balance 150.00, last paid on 2027-01-06
+            Default notice: send from 2027-01-07 to 2027-02-03
+                rules/south.txt:4: notice 1: Default notice, wait 10 days ending on a business day
+            First ad: send after that wait, by 2027-02-15
+                rules/south.txt:5: notice 2: First ad, wait 6 days
+            Second ad: send after that wait, by 2027-02-22
+                rules/south.txt:6: notice 3: Second ad, wait 7 days
+
+          Unit B-1: NEEDS NOTICES
+            Balance 170.00
+            Default notice: send from 2027-01-06 to 2027-02-03
+                rules/south.txt:4: notice 1: Default notice, wait 10 days ending on a business day
+            First ad: send after that wait, by 2027-02-15
+                rules/south.txt:5: notice 2: First ad, wait 6 days
+            Second ad: send after that wait, by 2027-02-22
+                rules/south.txt:6: notice 3: Second ad, wait 7 days
+
+          Unit A-2: NEEDS NOTICES
+            Balance 120.00
+            Notice of sale: send from 2027-01-12 to 2027-02-05
+                rules/north.txt:5: notice 2: Notice of sale, wait 15 business days
+
+          0 ready, 4 needing notices, 0 not that day, 0 stopped, 0 left out
+
+          """,
+      }
+    },
+  )
+}
+
+test "a unit that can't be sold that day gets the first reason" with scenarios {
+  with_rows(
+    ["A-6,north", "A-1,north", "A-2,north", "B-3,south"],
+    [
+      "A-6,2026-10-01,240.00", "A-1,2026-10-01,240.00", "A-2,2026-11-01,120.00",
+      "B-3,2026-11-01,170.00",
+    ],
+    ["A-6,2027-01-08,10.00", "A-6,2027-12-28,230.00", "A-1,2026-12-10,40.00"],
+    [
+      "A-6,2026-11-02,Preliminary notice",
+      "A-6,2026-12-18,Notice of sale",
+      "A-1,2026-11-02,Preliminary notice",
+      "A-1,2026-12-18,Notice of sale",
+      "A-2,2026-12-28,Preliminary notice",
+      "B-3,2026-11-12,Default notice",
+      "B-3,2026-12-01,First ad",
+      "B-3,2026-12-08,Second ad",
+    ],
+    () => {
+      expect run_command("plan site --on 2027-01-06 --auction 2027-01-18") == CommandResult {
+        stdout: """
+          Plan on 2027-01-06 for an auction on 2027-01-18
+
+          Unit B-3: READY
+            Balance 170.00
+
+          Unit A-6: NOT THAT DAY
+            Balance 240.00
+            Not counted: 2 payments or notices dated after 2027-01-06
+            A payment or notice is dated 2027-12-28, after 2027-01-06
+
+          Unit A-1: NOT THAT DAY
+            Balance 200.00, last paid on 2026-12-10
+            That isn't a business day
+
+          Unit A-2: NOT THAT DAY
+            Balance 120.00
+            The earliest date is 2027-02-04
+
+          1 ready, 0 needing notices, 3 not that day, 0 stopped, 0 left out
+
+          """,
+      }
+    },
+  )
+}
+
+test "a plan stops only the units that need a year with no holidays listed" with scenarios {
+  with_rows(
+    ["A-2,north", "A-4,north", "B-3,south"],
+    ["A-2,2026-11-01,120.00", "A-4,2026-11-01,120.00", "B-3,2026-11-01,170.00"],
+    ["A-4,2026-12-01,120.00"],
+    [
+      "A-2,2026-12-28,Preliminary notice",
+      "B-3,2026-11-12,Default notice",
+      "B-3,2026-12-01,First ad",
+      "B-3,2026-12-08,Second ad",
+    ],
+    () => {
+      expect run_command("plan site --on 2027-12-01 --auction 2028-01-12") == CommandResult {
+        exit_code: 1,
+        stdout: """
+          Plan on 2027-12-01 for an auction on 2028-01-12
+
+          Unit B-3: READY
+            Balance 170.00
+
+          Unit A-2: STOPPED, for lack of rules
+            Balance 120.00
+            rules/north.txt: no rule for "holidays 2028"
+
+          1 ready, 0 needing notices, 0 not that day, 1 stopped, 1 left out
+
+          """,
+      }
+    },
+  )
+}
+
+test "a plan for one unit counts only that unit" with scenarios {
+  with_rows(
+    ["A-1,north", "A-4,north"],
+    ["A-1,2026-10-01,240.00", "A-4,2026-11-01,120.00"],
+    ["A-1,2026-12-10,40.00", "A-4,2026-12-01,120.00"],
+    ["A-1,2026-11-02,Preliminary notice", "A-1,2026-12-18,Notice of sale"],
+    () => {
+      expect run_command("plan site --on 2027-01-06 --auction 2027-02-10 --unit a-4")
+        == CommandResult {
+          stdout: """
+            Plan on 2027-01-06 for an auction on 2027-02-10
+
+            0 ready, 0 needing notices, 0 not that day, 0 stopped, 1 left out
+
+            """,
+        }
+    },
+  )
+}
+
+test "a bad record stops a plan" with scenarios {
+  with_rows(
+    ["A-1,north"],
+    ["A-1,2026-10-01,240.00"],
+    ["A-1,2026-12-10,40.00", "A-9,2027-01-05,200.00"],
+    ["A-1,2026-11-02,Preliminary notice", "A-1,2026-12-18,Notice of sale"],
+    () => {
+      expect run_command("plan site --on 2027-01-06 --auction 2027-02-10")
+        == bad_record("payments.csv: unit \"A-9\" isn't in units.csv, on line 3")
+    },
+  )
+}
+
+test "a minimum with three decimals stops its units" with scenarios {
+  with_rows(
+    ["A-1,north"],
+    ["A-1,2026-10-01,240.00"],
+    ["A-1,2026-12-10,40.00"],
+    ["A-1,2026-11-02,Preliminary notice", "A-1,2026-12-18,Notice of sale"],
+    () => {
+      write_file("site/rules/north.txt", plan_north.replace("100.00", "1.200"))
+      expect run_command("schedule site --on 2027-01-06") == CommandResult {
+        exit_code: 1,
+        stdout: """
+          Standing on 2027-01-06
+
+          Unit A-1: STOPPED, for lack of rules
+            Balance 200.00, last paid on 2026-12-10
+            rules/north.txt:1: expected an amount such as 100.00, or 0.01 if any debt is enough
+
+          """,
+      }
+    },
+  )
 }

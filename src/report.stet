@@ -5,6 +5,7 @@ import ./calendar { CalendarGap, Day, Wait, date_of, first_day, last_day, weekda
 import ./eligibility { Start }
 import ./records { Unit }
 import ./rules { Rules, Source }
+import ./sale { Deadlines, Obstacle, Outlook }
 import ./schedule { Schedule }
 import ./standing { Standing, UnknownNotice, is_standing }
 
@@ -206,4 +207,68 @@ pub fn verdict(unit: Unit, rules: Rules, decision: Decision, today: Day, auction
   report.add_line("NOT APPROVED: auction on {date_of(auction)}: {reason}")
   if refusal is :closed_day { report.cite(closures(rules, auction, auction + 1)) }
   report.text
+}
+
+// The units of a plan for a fixed auction day, each as it's printed.
+pub type Groups {
+  ready: List<Text> = [],
+  needing_notices: List<(Day, Text)> = [],  // with the last day of the next notice
+  not_that_day: List<Text> = [],
+  stopped: List<Text> = [],
+  left_out: Int = 0,
+}
+
+pub fn Groups.new() -> Groups { Groups {} }
+
+pub fn Groups.add(edit self, unit: Unit, rules: Rules, outlook: Outlook, today: Day) {
+  match outlook {
+    :left_out => @left_out += 1
+    :ready => @ready.push(Report(unit, "READY", today).text)
+    :needs_notices(deadlines) => {
+      var report = Report(unit, "NEEDS NOTICES", today)
+      report.add_deadlines(rules, deadlines)
+      @needing_notices.push((deadlines.last_days[0], report.text))
+    }
+    :not_that_day(obstacle) => {
+      var report = Report(unit, "NOT THAT DAY", today)
+      report.say(obstacle_reason(obstacle, today))
+      @not_that_day.push(report.text)
+    }
+  }
+}
+
+pub fn Groups.add_stopped(edit self, unit: Unit, reasons: [Text], today: Day) {
+  @stopped.push(stopped(unit, reasons, today))
+}
+
+pub fn Groups.has_stopped(self) -> Bool { not @stopped.is_empty() }
+
+pub fn Groups.text(self) -> Text {
+  most_urgent_first = @needing_notices.sorted_by(unit => unit.0).map(unit => unit.1)
+  counts = "{@ready.size} ready, {@needing_notices.size} needing notices, "
+    + "{@not_that_day.size} not that day, {@stopped.size} stopped, {@left_out} left out\n"
+  sections = @ready + most_urgent_first + @not_that_day + @stopped + [counts]
+  "\n{sections.join("\n")}"
+}
+
+fn Report.add_deadlines(edit self, rules: Rules, deadlines: Deadlines) {
+  for at, notice in rules.notices.last_items(deadlines.last_days.size) {
+    last = date_of(deadlines.last_days[at])
+    days = if at == 0 {
+      "from {date_of(deadlines.first_day)} to {last}"
+    } else {
+      "after that wait, by {last}"
+    }
+
+    @say("{notice.name.written}: send {days}")
+    @cite([notice.source])
+  }
+}
+
+fn obstacle_reason(obstacle: Obstacle, today: Day) -> Text {
+  match obstacle {
+    :later_record(day) => "A payment or notice is dated {date_of(day)}, after {date_of(today)}"
+    :before_earliest(earliest) => "The earliest date is {date_of(earliest)}"
+    :closed_day => "That isn't a business day"
+  }
 }
