@@ -159,7 +159,8 @@ test "a reader that goes away ends the tool with 141" with scenarios {
   })
 }
 
-test "all that both commands print matches a model" (case: Case, delay: ModelDay) with scenarios {
+test "all that schedule and approve print matches a model" (case: Case, delay: ModelDay)
+    with scenarios {
   set_time_limit(120s)
   scenarios.run(main, autostart: false, () => {
     for (name, text) in case.files() { write_file("f/{name}", text) }
@@ -177,8 +178,24 @@ test "all that both commands print matches a model" (case: Case, delay: ModelDay
   })
 }
 
-// The next two tests use the model only for its files, so they don't share its reading of the
-// rules.
+test "all that plan prints matches a model" (drawn: Case, delay: ModelDay) with scenarios {
+  set_time_limit(120s)
+  scenarios.run(main, autostart: false, () => {
+    for today in 0..=70 by 7 {
+      // As they're drawn, most units have a later record, which leaves nothing to plan.
+      for case in [drawn, drawn.as_of(today)] {
+        for (name, text) in case.files() { write_file("f/{name}", text) }
+        for auction in [today + delay - 1, today + delay + 10] {
+          printed = run_command("plan f --on {date(today)} --auction {date(auction)}")
+          expect (printed.exit_code, printed.stdout) == case.plan(today, auction)
+        }
+      }
+    }
+  })
+}
+
+// The next three tests use the model only for its files and its closed days, so they don't share
+// its reading of the rules.
 
 // Returns the date that follows `lead` in the first line that has it.
 fn date_after(lead: Str, printed: Str) -> Text? { (try printed.cut_text(lead).1).first_bytes(10) }
@@ -210,6 +227,51 @@ test "a manager who follows the schedule gets the auction that it offered, and n
     }
 
     expect false
+  })
+}
+
+// Returns the name and the last day of each notice in a plan.
+fn last_days_in(printed: Str) -> List<(Text, Text)> {
+  printed.lines()
+    .filter(line => line.contains(": send "))
+    .map(line => (Text(line.trim().cut(':').0), Text(line.last_bytes(10))))
+}
+
+// Whether U0's auction is approved on `today`, with these notices on file beside the `earlier`
+// ones.
+fn is_approved(earlier: Str, sent: [(Text, Text)], today: Str, auction: Str) -> Bool {
+  write_file("f/notices.csv", earlier + sent.map(((name, day)) => "U0,{day},{name}\n").join(""))
+  run_command("approve f --on {today} --unit U0 --auction {auction}").exit_code == 0
+}
+
+test "a manager who meets each last day gets the auction, and one who misses any doesn't" (
+  drawn: Case,
+  delay: ModelDay,
+) with scenarios {
+  set_time_limit(120s)
+  scenarios.run(main, autostart: false, () => {
+    for today in 0..=70 by 7 {
+      case = drawn.as_of(today)
+      for (name, text) in case.files() { write_file("f/{name}", text) }
+      earlier = read_file("f/notices.csv") else panic("it was just written")
+      auction = date(today + delay + 5)
+      printed = run_command("plan f --on {date(today)} --unit U0 --auction {auction}").stdout
+      expect printed.contains("U0: READY") == is_approved(earlier, [], date(today), auction)
+
+      on_time = last_days_in(printed)
+      (_, final_day) = on_time.last() else continue
+      expect is_approved(earlier, on_time, final_day, auction)
+      expect is_approved(earlier, on_time, auction, auction)
+
+      // One notice slips by a business day, alone or with all those after it.
+      for first in 0..on_time.size {
+        var late = copy on_time
+        for at in first..late.size {
+          late[at].1 = case.units()[0].business_day_after(late[at].1)
+          expect not is_approved(earlier, late, auction, auction)
+        }
+      }
+    }
   })
 }
 

@@ -127,9 +127,11 @@ fn Law.lines(self) -> List<Text> {
 }
 
 // Later notices lean toward later days, or few cases would get as far as an approval.
+fn sent_day(drawn: Int, number: Int) -> Int { drawn + 6 + 14 * number }
+
 fn Unit.sent_days(self, number: Int) -> List<Int> {
   (days, count) = @tenant.sent[number]
-  days[..count].map(day => day + 6 + 14 * number)
+  days[..count].map(day => sent_day(day, number))
 }
 
 fn Unit.all_sent_days(self) -> List<Int> {
@@ -456,4 +458,101 @@ pub fn Unit.approve(self, today: Int, auction: Int) -> (Int, Text) {
   }
 
   (0, "{title}{report}\nAPPROVED: auction on {date(auction)}, unless a payment comes in first\n")
+}
+
+// Returns the last business day from which all of `wait` comes before `next`, by trying each.
+fn Law.last_day_for(self, wait: ModelWait, next: Int) -> Int {
+  days_from(0, next).filter(day => @is_open(day) and @last_day_of(wait, day) < next).max()
+    else panic("the notice can be sent in time")
+}
+
+// The groups of a plan, in the order of its counts.
+table Group | words: Str {
+  ready     | "ready"
+  needing   | "needing notices"
+  not_then  | "not that day"
+  stopped   | "stopped"
+  left_out  | "left out"
+}
+
+data Planned { group: Group, text: Text, next_last_day: Int = 0 }
+
+fn Unit.not_that_day(self, reason: Str, today: Int) -> Planned {
+  Planned { group: :not_then, text: "{@heading("NOT THAT DAY", today)}  {reason}\n" }
+}
+
+fn Unit.planned(self, today: Int, auction: Int) -> Planned {
+  _ = @report(today)  // This fails if `schedule` stops the unit.
+  if @owed_since(today) is none { return Planned { group: :left_out, text: "" } }
+  if (@paid_days() + @all_sent_days()).filter(day => day > today).max() is some(later) {
+    return @not_that_day("A payment or notice is dated {date(later)}, after {date(today)}", today)
+  }
+
+  start = @start(today) else @qualifies_on(today)
+  _ = @schedule_lines(start, today)  // This fails if the earliest auction needs an unlisted year.
+  steps = @steps(start, today)
+  earliest = steps[@law.waits().size].day
+  if earliest > auction {
+    return @not_that_day("The earliest date is {date(earliest)}", today)
+  }
+
+  // There are only two years, so the last days are in this one or in that of a day that's checked.
+  @need_holidays([auction])
+  if not @law.is_open(auction) { return @not_that_day("That isn't a business day", today) }
+
+  var lines = "", next = auction
+  for number, wait in reverse @law.waits() {
+    if steps[number].is_sent { continue }
+    next = @law.last_day_for(wait, next)
+    is_first = steps[..number].all(step => step.is_sent)
+    lead = if is_first { "from {date(steps[number].day)} to" } else { "after that wait, by" }
+    lines = "  N{number}: send {lead} {date(next)}\n{@quote(["notice {number + 1}"], [])}{lines}"
+  }
+
+  if lines.is_empty() {
+    return Planned { group: :ready, text: @heading("READY", today) }
+  }
+
+  Planned { group: :needing, text: @heading("NEEDS NOTICES", today) + lines, next_last_day: next }
+}
+
+// Returns the exit code and the output of `plan`.
+pub fn Case.plan(self, today: Int, auction: Int) -> (Int, Text) {
+  units = @units().map(unit => {
+    unit.planned(today, auction) catch e {
+      Planned { group: :stopped, text: unit.stopped(e, today) }
+    }
+  })
+
+  var text = "Plan on {date(today)} for an auction on {date(auction)}\n\n"
+  for unit in units.sorted_by(each => (Int(each.group), each.next_last_day)) {
+    if unit.group != :left_out { text.add("{unit.text}\n") }
+  }
+
+  counts = Group.all.map(group => "{units.count(unit => unit.group == group)} {group.words}")
+  (if units.any(unit => unit.group == :stopped) { 1 } else { 0 }, "{text}{counts.join(", ")}\n")
+}
+
+// Returns this case without the payments and notices that are dated after `today`.
+pub fn Case.as_of(self, today: Int) -> Case {
+  var case = self
+  for edit tenant in case.drawn_tenants.0 {
+    for edit row in tenant.drawn_payments.0 {
+      if row.0 > today { row.1 = :nothing }
+    }
+
+    if (tenant.reminded else 0) > today { tenant.reminded = none }
+    for number in 0..3 {
+      edit drawn = tenant.sent[number]
+      drawn.0.sort()
+      drawn.1 = drawn.0[..drawn.1].count(day => sent_day(day, number) <= today)
+    }
+  }
+
+  case
+}
+
+pub fn Unit.business_day_after(self, written: Str) -> Text {
+  day = days_from(0, 200).first_where(each => date(each) == written) else panic("it's in range")
+  date(@law.next_open(day + 1))
 }

@@ -32,7 +32,12 @@ check() {
   "$PROGRAM" schedule f --on "$((2000 + $2 / 12))-01-01" > out
   found=$(grep -c 'Notices count from 2000-02-12' out)
   [ "$found" = "$1" ] || { echo "expected $1 units on the schedule, but got $found"; exit 1; }
+
+  "$PROGRAM" plan f --on "$((2000 + $2 / 12))-01-01" --auction "$3" > out
+  counts=$(tail -n 1 out)
+  [ "$counts" = "0 ready, $1 needing notices, 0 not that day, 0 stopped, 0 left out" ] \
+    || { echo "expected $1 units that need notices, but got: $counts"; exit 1; }
 }
 
-check 10000 120
-check 1 12000
+check 10000 120 2010-03-01
+check 1 12000 3000-03-03
