@@ -63,6 +63,13 @@ pub spec fn Calendar.runs_out_on(self, wait: Wait, start: Int, day: Int) -> Bool
   @has_run_out(wait, start, day) and not @has_run_out(wait, start, day - 1)
 }
 
+// Whether `start` is the latest business day from which the wait has run out on `next`.
+pub spec fn Calendar.is_last_start(self, wait: Wait, start: Int, next: Int) -> Bool {
+  @is_business_day(start) and @has_run_out(wait, start, next) and every later in start + 1..next {
+    not (@is_business_day(later) and @has_run_out(wait, later, next))
+  }
+}
+
 pub spec fn Calendar.lacks_year(self, year: Int) -> Bool {
   @listed_years is some(years) and not years.has(year)
 }
@@ -191,29 +198,101 @@ fn Calendar.business_days_after(self, start: Day, count: Size) -> Day {
 // Returns the latest business day from which the wait has run out on `next`. The caller has to know
 // that there is one, since the count can't go back past the year 0.
 pub fn Calendar.last_start(self, wait: Wait, next: Day) -> Day {
-  too_late: Int = match wait.counting {
+  claim if succeeds { @is_last_start(wait, result, next) }
+  claim if succeeds { @knows(result) and @can_count(wait, result) }
+
+  // It's the same day whatever the holidays of the unlisted years turn out to be.
+  claim every other: Calendar {
+    if succeeds and @allows(other) { other.is_last_start(wait, result, next) }
+  }
+
+  claim if fails :unlisted_year(year) { @lacks_year(year) }
+
+  start = @business_day_before(@too_late_to_start(wait, next))
+
+  // `approve` will count this wait forwards, and may then meet a year that was skipped above.
+  _ = @after_wait(wait, start)
+  prove @allows(self)
+  start
+}
+
+// Returns the first day from which the wait wouldn't have run out on `next`.
+fn Calendar.too_late_to_start(self, wait: Wait, next: Day) -> Int {
+  claim every other: Calendar, start: Int {
+    if succeeds and @allows(other) { other.has_run_out(wait, start, next) == (start < result) }
+  }
+
+  claim if fails :unlisted_year(year) { @lacks_year(year) }
+
+  match wait.counting {
     :every_day => next - wait.days
     :business_days => @business_days_before(next, wait.days)
     :ending_on_business_day => @business_day_before(next) - wait.days + 1
   }
-
-  start = @business_day_before(too_late)
-
-  // `approve` will count this wait forwards, and may then meet a year that was skipped above.
-  _ = @after_wait(wait, start)
-  start
 }
 
 fn Calendar.business_day_before(self, end: Int) -> Day {
+  claim if succeeds { result < end and @knows(result) and @is_business_day(result) }
+  claim if succeeds {
+    every day in result + 1..end { @knows(day) and not @is_business_day(day) }
+  }
+
+  claim if fails :unlisted_year(year) { @lacks_year(year) }
+
   var day = Day(end - 1)
   while not @is_open(day) { day -= 1 }
   day
 }
 
 fn Calendar.business_days_before(self, end: Day, count: Size) -> Day {
+  claim if succeeds { result <= end - count }
+  claim every other: Calendar, start: Int {
+    if succeeds and @allows(other) {
+      (start < end and other.business_days_between(start, end) >= count) == (start < result)
+    }
+  }
+
+  claim if fails :unlisted_year(year) { @lacks_year(year) }
+
   var day = end
-  for _ in 0..count { day = @business_day_before(day) }
+  for counted in 0..count {
+    invariant day <= end - counted
+    invariant every other: Calendar, start: Int {
+      if @allows(other) {
+        if start < day {
+          other.business_days_between(start, end)
+            == other.business_days_between(start, day) + counted
+        } else {
+          start >= end or other.business_days_between(start, end) < counted
+        }
+      }
+    }
+
+    earlier = @business_day_before(day)
+    prove every other: Calendar, start: Int {
+      if @allows(other) {
+        other.business_days_between(start, day)
+          == if start < earlier { other.business_days_between(start, earlier) + 1 } else { 0 }
+      }
+    } by {
+      closed_days_add_nothing(other, start, earlier, day)
+    }
+
+    day = earlier
+  }
+
   day
+}
+
+proof fn closed_days_add_nothing(calendar: Calendar, start: Int, open: Int, end: Int) {
+  require open < end and calendar.is_business_day(open)
+  require every day in open + 1..end { not calendar.is_business_day(day) }
+
+  claim calendar.business_days_between(start, end)
+    == if start < open { calendar.business_days_between(start, open) + 1 } else { 0 }
+  decreases end - open
+
+  if end > open + 1 { closed_days_add_nothing(calendar, start, open, end - 1) }
 }
 
 // A wait that has run out stays so, and would have too if it had started earlier.
