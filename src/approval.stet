@@ -139,6 +139,8 @@ fn refusal_of(unit: Unit, rules: Rules, standing: Standing, today: Day, auction:
 pub fn last_record_between(unit: Unit, after: Day, through: Day) -> Day? {
   claim (result is not none) == has_record_between(unit, after, through)
 
+  claim if result is some(last) { has_record_between(unit, last - 1, last) }
+
   // Asking again on that day leaves nothing out.
   claim if result is some(last) {
     after < last <= through and not has_record_between(unit, last, through)

@@ -339,3 +339,34 @@ proof fn restart_holds(account: Account, rules: Rules, today: Int, start: Start,
 
   more_time_is_enough(rules.calendar, rules.overdue)
 }
+
+// If nothing is paid after `today`, the start that's found then is still the earliest on `later`.
+pub proof fn start_holds(account: Account, rules: Rules, today: Int, start: Start, later: Int) {
+  require will_start(account, rules, today, start) or has_started(account, rules, today, start)
+  require later >= today, every paid in account.payments { paid.day <= today }
+
+  claim may_start(account, rules, start.day, later)
+  claim every other: Int {
+    if other <= later and may_start(account, rules, other, later) { other >= start.day }
+  }
+
+  more_time_is_enough(rules.calendar, rules.overdue)
+  spec first = max(start.day, today)
+  prove every day in today..=later {
+    cents_through(account.payments, day) == cents_through(account.payments, today)
+  }
+
+  prove every day in first..=later { owes_enough(account, rules, day) } by {
+    if will_start(account, rules, today, start) {
+      prove aged_cents(account, rules, day) >= aged_cents(account, rules, start.day)
+    } else {
+      prove aged_cents(account, rules, day) >= aged_cents(account, rules, today)
+    }
+  }
+
+  prove every other: Int {
+    if other <= later and may_start(account, rules, other, later) { other >= start.day }
+  } by {
+    prove would_qualify(account, rules, today, max(other, today))
+  }
+}

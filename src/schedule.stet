@@ -291,3 +291,44 @@ pub proof fn known_plan_stands(
     )
   }
 }
+
+// No step of a permitted process is before its start.
+pub proof fn no_step_is_sooner(
+  rules: Rules,
+  sent: [Sending],
+  start: Int,
+  today: Int,
+  days: [Day],
+  auction: Int,
+  position: Int,
+) {
+  require is_permitted(rules, sent, start, today, days, auction) and 0 <= position <= days.size
+
+  claim start <= if position < days.size { days[position] } else { auction }
+  decreases position
+
+  if position > 0 {
+    no_step_is_sooner(rules, sent, start, today, days, auction, position - 1)
+  }
+}
+
+// Once one notice is left to send, so is each that follows it.
+pub proof fn stays_unsent(
+  rules: Rules,
+  sent: [Sending],
+  start: Int,
+  today: Int,
+  schedule: Schedule,
+  first: Int,
+  position: Int,
+) {
+  require is_known_plan(rules, sent, start, today, schedule)
+  require 0 <= first <= position < schedule.steps.size and not schedule.steps[first].is_done()
+
+  claim not schedule.steps[position].is_done()
+  decreases position
+
+  if position > first {
+    stays_unsent(rules, sent, start, today, schedule, first, position - 1)
+  }
+}
