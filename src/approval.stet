@@ -1,9 +1,11 @@
 // Decides whether an auction may be held on a date that the manager proposes.
 import ./calendar { CalendarGap, Day, last_day, more_time_is_enough }
-import ./eligibility { may_start, owes_enough }
+import ./eligibility { may_start, owes_enough, start_holds, would_qualify }
 import ./records { Unit }
 import ./rules { Rules }
-import ./schedule { is_permitted, is_waited_out, known_plan_stands }
+import ./schedule {
+  is_latest_sending, is_permitted, is_waited_out, known_plan_stands, sent_step_is_done,
+}
 import ./standing { Standing, UnknownNotice, assess, is_covered, is_standing, names_every_notice }
 
 pub type Refusal =
@@ -148,4 +150,44 @@ pub fn last_record_between(unit: Unit, after: Day, through: Day) -> Day? {
 
   days = unit.account.payments.map(paid => paid.day) + unit.notices.map(sending => sending.day)
   days.filter(day => after < day <= through).max()
+}
+
+// A permitted process whose notices are all on file isn't refused, whenever it started.
+pub proof fn finished_process_is_approved(
+  unit: Unit,
+  rules: Rules,
+  today: Day,
+  first: Int,
+  days: [Day],
+  auction: Day,
+) {
+  require may_start(unit.account, rules, first, auction)
+  require is_permitted(rules, unit.notices, first, today, days, auction)
+  require every position, day in days {
+    is_latest_sending(unit.notices, rules.notices[position], day, today)
+  }
+
+  require not has_record_between(unit, today, last_day)
+
+  claim if decide(unit, rules, today, auction) returns decision { decision.refusal is none }
+
+  if decide(unit, rules, today, auction) returns decision {
+    prove first <= days[0] <= today
+    prove may_start(unit.account, rules, first, today)
+    more_time_is_enough(rules.calendar, rules.overdue)
+    prove owes_enough(unit.account, rules, today)
+    prove would_qualify(unit.account, rules, today, today)
+    prove decision.standing is :scheduled(_, _)
+    if decision.standing is :scheduled(start, schedule) {
+      start_holds(unit.account, rules, today, start, today)
+      prove is_permitted(rules, unit.notices, start.day, today, days, auction)
+      prove every position, step in schedule.steps {
+        step.is_done() and step.day == days[position]
+      } by {
+        sent_step_is_done(rules, unit.notices, start.day, today, schedule, days, auction, position)
+      }
+
+      prove schedule.steps.map(step => step.day) == days
+    }
+  }
 }

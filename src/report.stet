@@ -5,7 +5,7 @@ import ./calendar { CalendarGap, Day, Wait, date_of, first_day, last_day, weekda
 import ./eligibility { Start }
 import ./records { Unit }
 import ./rules { Rules, Source }
-import ./sale { Deadlines, Obstacle, Outlook }
+import ./sale { Deadlines, Obstacle, Outlook, outlook }
 import ./schedule { Schedule }
 import ./standing { Standing, UnknownNotice, is_standing }
 
@@ -220,8 +220,10 @@ pub type Groups {
 
 pub fn Groups.new() -> Groups { Groups {} }
 
-pub fn Groups.add(edit self, unit: Unit, rules: Rules, outlook: Outlook, today: Day) {
-  match outlook {
+pub fn Groups.add(edit self, unit: Unit, rules: Rules, found: Outlook, today: Day, auction: Day) {
+  proved require outlook(unit, rules, today, auction) returns made and made == found
+
+  match found {
     :left_out => @left_out += 1
     :ready => @ready.push(Report(unit, "READY", today).text)
     :needs_notices(deadlines) => {

@@ -332,3 +332,29 @@ pub proof fn stays_unsent(
     stays_unsent(rules, sent, start, today, schedule, first, position - 1)
   }
 }
+
+// If a permitted process has every notice on file, a plan from the same start counts each of them.
+pub proof fn sent_step_is_done(
+  rules: Rules,
+  sent: [Sending],
+  start: Int,
+  today: Int,
+  schedule: Schedule,
+  days: [Day],
+  auction: Int,
+  position: Int,
+) {
+  require is_known_plan(rules, sent, start, today, schedule)
+  require is_permitted(rules, sent, start, today, days, auction) and 0 <= position < days.size
+  require every at, day in days { is_latest_sending(sent, rules.notices[at], day, today) }
+
+  claim schedule.steps[position].is_done() and schedule.steps[position].day == days[position]
+  decreases position
+
+  if position > 0 {
+    sent_step_is_done(rules, sent, start, today, schedule, days, auction, position - 1)
+    more_time_is_enough(rules.calendar, rules.notices[position - 1].wait)
+  }
+
+  prove days[position] >= schedule.steps[position].allowed_from
+}
