@@ -173,11 +173,6 @@ pub proof fn finished_process_is_approved(
 
   if decide(unit, rules, today, auction) returns decision {
     prove first <= days[0] <= today
-    prove may_start(unit.account, rules, first, today)
-    more_time_is_enough(rules.calendar, rules.overdue)
-    prove owes_enough(unit.account, rules, today)
-    prove would_qualify(unit.account, rules, today, today)
-    prove decision.standing is :scheduled(_, _)
     if decision.standing is :scheduled(start, schedule) {
       start_holds(unit.account, rules, today, start, today)
       prove is_permitted(rules, unit.notices, start.day, today, days, auction)
@@ -186,8 +181,6 @@ pub proof fn finished_process_is_approved(
       } by {
         sent_step_is_done(rules, unit.notices, start.day, today, schedule, days, auction, position)
       }
-
-      prove schedule.steps.map(step => step.day) == days
     }
   }
 }

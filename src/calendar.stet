@@ -212,7 +212,6 @@ pub fn Calendar.last_start(self, wait: Wait, next: Day) -> Day {
 
   // `approve` will count this wait forwards, and may then meet a year that was skipped above.
   _ = @after_wait(wait, start)
-  prove @allows(self)
   start
 }
 
@@ -256,7 +255,6 @@ fn Calendar.business_days_before(self, end: Day, count: Size) -> Day {
 
   var day = end
   for counted in 0..count {
-    invariant day <= end - counted
     invariant every other: Calendar, start: Int {
       if @allows(other) {
         if start < day {

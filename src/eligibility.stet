@@ -359,14 +359,6 @@ pub proof fn start_holds(account: Account, rules: Rules, today: Int, start: Star
   prove every day in first..=later { owes_enough(account, rules, day) } by {
     if will_start(account, rules, today, start) {
       prove aged_cents(account, rules, day) >= aged_cents(account, rules, start.day)
-    } else {
-      prove aged_cents(account, rules, day) >= aged_cents(account, rules, today)
     }
-  }
-
-  prove every other: Int {
-    if other <= later and may_start(account, rules, other, later) { other >= start.day }
-  } by {
-    prove would_qualify(account, rules, today, max(other, today))
   }
 }

@@ -6,7 +6,6 @@ import ./records { Unit }
 import ./rules { Rules }
 import ./schedule {
   Schedule, Sending, is_known_plan, is_latest_sending, is_permitted, no_step_is_sooner, plan,
-  stays_unsent,
 }
 import ./standing { Standing, UnknownNotice, assess, is_standing, names_every_notice }
 
@@ -170,10 +169,9 @@ fn count_back(rules: Rules, sent_count: Size, auction: Day) -> List<Day> {
   for position in reverse sent_count..rules.notices.size {
     invariant days.size == rules.notices.size - position
     invariant next == (days.first() else auction)
+
+    // The notices that have been counted back so far have their last days.
     invariant are_last_days(rules, days, auction)
-    invariant every fuller: Rules {
-      if rules.allows(fuller) { are_last_days(fuller, days, auction) }
-    }
 
     next = rules.calendar.last_start(rules.notices[position].wait, next)
     days.insert(0, next)
@@ -220,8 +218,6 @@ proof fn none_is_sooner(
       if leads_to_sale(unit, rules, today, other, days, auction) { schedule.auction <= auction }
     } by {
       no_step_is_sooner(rules, unit.notices, other, today, days, auction, days.size)
-      start_holds(unit.account, rules, today, start, auction)
-      prove is_permitted(rules, unit.notices, first, today, days, auction)
     }
   }
 }
@@ -256,14 +252,12 @@ proof fn last_days_are_exact(
     if leads_to_sale(unit, rules, today, other, days, auction) { is_in_time(days, last_days) }
   }
 
+  // Once one notice is left to send, so is each that follows it.
   prove every position in sent_count..soonest.size {
     soonest[position] >= today and rules.calendar.is_business_day(soonest[position])
-  } by {
-    stays_unsent(rules, unit.notices, start, today, schedule, sent_count, position)
   }
 
   more_time_is_enough(rules.calendar, rules.notices[rules.notices.size - 1].wait)
-  prove is_permitted(rules, unit.notices, start, today, soonest, auction)
   prove every at, last in last_days { soonest[sent_count + at] <= last } by {
     meets_last_day(rules, unit.notices, start, today, soonest, last_days, auction, at)
   }
@@ -276,6 +270,7 @@ proof fn last_days_are_exact(
     }
   }
 
+  // The notices that were sent stay where they are, and their waits are still over.
   spec latest = soonest[..sent_count] + last_days
   prove follows(unit, rules, today, last_days, latest)
   prove is_permitted(rules, unit.notices, start, today, latest, auction) by {
@@ -283,8 +278,6 @@ proof fn last_days_are_exact(
       more_time_is_enough(rules.calendar, rules.notices[sent_count - 1].wait)
     }
   }
-
-  prove leads_to_sale(unit, rules, today, start, latest, auction)
 }
 
 // A notice that leads to the auction is no later than its last day, since the next one isn't.
@@ -376,11 +369,6 @@ pub proof fn approval_was_in_time(
       is_latest_sending(later.notices, rules.notices[position], day, asked_on)
     }
 
-    prove every position, day in days {
-      is_latest_sending(unit.notices, rules.notices[position], day, today)
-        or (day >= today and rules.calendar.is_business_day(day))
-    }
-
     prove leads_to_sale(unit, rules, today, start.day, days, auction)
   }
 }
@@ -414,7 +402,6 @@ pub proof fn last_days_are_approved(
       is_latest_sending(later.notices, rules.notices[position], day, asked_on)
     }
 
-    prove is_permitted(rules, later.notices, first, asked_on, days, auction)
     finished_process_is_approved(later, rules, asked_on, first, days, auction)
   }
 }

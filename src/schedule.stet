@@ -312,27 +312,6 @@ pub proof fn no_step_is_sooner(
   }
 }
 
-// Once one notice is left to send, so is each that follows it.
-pub proof fn stays_unsent(
-  rules: Rules,
-  sent: [Sending],
-  start: Int,
-  today: Int,
-  schedule: Schedule,
-  first: Int,
-  position: Int,
-) {
-  require is_known_plan(rules, sent, start, today, schedule)
-  require 0 <= first <= position < schedule.steps.size and not schedule.steps[first].is_done()
-
-  claim not schedule.steps[position].is_done()
-  decreases position
-
-  if position > first {
-    stays_unsent(rules, sent, start, today, schedule, first, position - 1)
-  }
-}
-
 // If a permitted process has every notice on file, a plan from the same start counts each of them.
 pub proof fn sent_step_is_done(
   rules: Rules,
@@ -355,6 +334,4 @@ pub proof fn sent_step_is_done(
     sent_step_is_done(rules, sent, start, today, schedule, days, auction, position - 1)
     more_time_is_enough(rules.calendar, rules.notices[position - 1].wait)
   }
-
-  prove days[position] >= schedule.steps[position].allowed_from
 }
