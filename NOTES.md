@@ -1,10 +1,11 @@
 # Notes
 
 ## Open questions
-- Should `plan` allow for notices that are sent on closed days? It plans business days only, as
-  `schedule` does, but `approve` counts a notice that was sent on a closed day. So a unit that has
-  missed a last day, or was given a later earliest date, can sometimes still be approved that way.
-  Rules 10 and 12 are taken to be about notices that go out on business days.
+- What should `plan` say of a unit on hold? The ticket gives only the "On hold" line, but rules 10
+  and 11 rule out `READY` and last days, since `approve` refuses the unit. So one that would get
+  either is `NOT THAT DAY`, with "The unit is on hold". Any other answer stays as it is without the
+  hold. The catch is that `plan` doesn't show which notices would keep the sale day within reach, in
+  case the hold is cleared in time.
 
 ## What must always hold
 1. No auction date is offered or approved before every required wait has run out.
@@ -24,7 +25,11 @@
 10. If nothing more is paid and each notice goes out on the last day that `plan` gives, `approve`
     accepts the sale on the sale day. If any goes out on a later business day, it doesn't.
 11. A unit is `READY` exactly when `approve` accepts it for the same two dates.
-12. No unit that `plan` gives a later earliest date could have made the sale day.
+12. No unit that `plan` gives a later earliest date could have made the sale day, with notices
+    that go out on business days.
+13. No auction is approved for a unit that's on hold.
+14. A hold changes nothing for any other unit, and once it's cleared, every answer is as if it had
+    never been there.
 
 ## Other rules that a user would notice
 The owner has settled these:
@@ -39,7 +44,10 @@ The owner has settled these:
   is that late.
 - Two identical charges both count.
 - No file has to show that it's whole.
-- A notice doesn't go stale, and counts if it was sent on a closed day.
+- A notice doesn't go stale.
+- Dates are worked out for business days only, but a notice that did go out on a closed day counts.
+  So a unit that has missed a last day in `plan`, or was given a later earliest date, can sometimes
+  still be approved.
 - An old debt may need old years' holidays. With `continues` and `overdue for` in business days, an
   unbroken debt from 2019 needs `holidays 2019`. A year is needed even for a closed weekday.
 
@@ -72,6 +80,9 @@ The rest:
 - In `schedule`, a unit that doesn't qualify yet gets the date on which it will, but no notices or
   auction date. `plan` plans it from that date, with every notice still to send.
 - An option that's given twice is refused, so `--unit` names just one unit.
+- A hold's reason is printed on one line, even if its cell has several. A cell with nothing but
+  spaces of any kind, tabs or line breaks is blank.
+- `approve` doesn't need the holidays of the auction's year to refuse a unit on hold.
 - `approve` refuses a date before `--on`. It also refuses if a payment or notice is dated after
   `--on` and no later than the auction, so asking about an earlier day can't get around one. It
   names the last such date as the one to ask again on.
