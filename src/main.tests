@@ -798,3 +798,125 @@ test "a minimum with three decimals stops its units" with scenarios {
     },
   )
 }
+
+// As `with_rows`, but each unit's row ends in its hold.
+fn with_holds(units: [Str], charges: [Str], payments: [Str], notices: [Str], scene: fn()) {
+  with_rows([], charges, payments, notices, () => {
+    write_file("site/units.csv", "unit,jurisdiction,hold\n{units.join("\n")}\n")
+    scene()
+  })
+}
+
+// What's printed for a unit that has had both notices, and for one that has had neither.
+const notified_lines = """
+    Balance 200.00, last paid on 2026-12-10
+    Notices count from 2026-11-01: 100.00 or more unpaid since 2026-10-01
+        rules/north.txt:1: minimum owed: 100.00
+        rules/north.txt:2: overdue for: 30 days
+        rules/north.txt:3: partial payment: continues
+    Preliminary notice: sent on 2026-11-02, wait through 2026-11-16
+        rules/north.txt:4: notice 1: Preliminary notice, wait 14 days
+    Notice of sale: sent on 2026-12-18, wait through 2027-01-12
+        rules/north.txt:5: notice 2: Notice of sale, wait 15 business days
+        rules/north.txt:6: closed weekdays: saturday, sunday
+        rules/north.txt:7: holidays 2026: 11-26, 12-25
+        rules/north.txt:8: holidays 2027: 01-01, 01-18, 02-15
+    Earliest auction: 2027-01-13
+        rules/north.txt:5: notice 2: Notice of sale, wait 15 business days
+  """
+
+const unnotified_lines = """
+    Notices count from 2026-12-02: 100.00 or more unpaid since 2026-11-01
+        rules/north.txt:1: minimum owed: 100.00
+        rules/north.txt:2: overdue for: 30 days
+        rules/north.txt:3: partial payment: continues
+    Preliminary notice: SEND on 2027-01-06, wait through 2027-01-20
+        rules/north.txt:4: notice 1: Preliminary notice, wait 14 days
+    Notice of sale: SEND on 2027-01-21, wait through 2027-02-11
+        rules/north.txt:5: notice 2: Notice of sale, wait 15 business days
+        rules/north.txt:6: closed weekdays: saturday, sunday
+    Earliest auction: 2027-02-12, if the notices are sent on those dates
+        rules/north.txt:5: notice 2: Notice of sale, wait 15 business days
+  """
+
+test "a hold adds a line to the schedule, even for a unit that's paid up" with scenarios {
+  with_holds(
+    ["A-1,north,\"Disputed, see letter of Dec 20\"", "A-2,north,", "A-3,north,  military service "],
+    ["A-1,2026-10-01,240.00", "A-2,2026-11-01,120.00", "A-3,2026-11-01,120.00"],
+    ["A-1,2026-12-10,40.00", "A-3,2026-12-01,120.00"],
+    ["A-1,2026-11-02,Preliminary notice", "A-1,2026-12-18,Notice of sale"],
+    () => {
+      expect run_command(schedule_site) == CommandResult {
+        stdout: """
+          Standing on 2027-01-06
+
+          Unit A-1: ON THE SCHEDULE
+            On hold: Disputed, see letter of Dec 20
+          {notified_lines}
+
+          Unit A-2: ON THE SCHEDULE
+            Balance 120.00
+          {unnotified_lines}
+
+          Unit A-3: paid up
+            On hold: military service
+            Balance 0.00, last paid on 2026-12-01
+                rules/north.txt:1: minimum owed: 100.00
+
+          """,
+      }
+    },
+  )
+}
+
+test "a unit on hold is still stopped, or left out of a plan" with scenarios {
+  with_holds(
+    ["C-1,east,dispute", "A-3,north,military service", "A-2,north,", "A-1,north,"],
+    [
+      "C-1,2026-11-01,120.00", "A-3,2026-11-01,120.00", "A-2,2026-11-01,120.00",
+      "A-1,2026-10-01,240.00",
+    ],
+    ["A-3,2026-12-01,120.00", "A-1,2026-12-10,40.00"],
+    ["A-1,2026-11-02,Preliminary notice", "A-1,2026-12-18,Notice of sale"],
+    () => {
+      verdict = run_command("approve site --on 2027-01-06 --unit C-1 --auction 2027-01-13")
+      expect verdict == CommandResult {
+        exit_code: 1,
+        stdout: """
+          Standing on 2027-01-06
+
+          Unit C-1: STOPPED, for lack of rules
+            On hold: dispute
+            Balance 120.00
+            rules/east.txt: no such file or folder
+
+          """,
+      }
+
+      expect run_command("plan site --on 2027-01-06 --auction 2027-02-17") == CommandResult {
+        exit_code: 1,
+        stdout: """
+          Plan on 2027-01-06 for an auction on 2027-02-17
+
+          Unit A-1: READY
+            Balance 200.00, last paid on 2026-12-10
+
+          Unit A-2: NEEDS NOTICES
+            Balance 120.00
+            Preliminary notice: send from 2027-01-06 to 2027-01-08
+                rules/north.txt:4: notice 1: Preliminary notice, wait 14 days
+            Notice of sale: send after that wait, by 2027-01-25
+                rules/north.txt:5: notice 2: Notice of sale, wait 15 business days
+
+          Unit C-1: STOPPED, for lack of rules
+            On hold: dispute
+            Balance 120.00
+            rules/east.txt: no such file or folder
+
+          1 ready, 1 needing notices, 0 not that day, 1 stopped, 1 left out
+
+          """,
+      }
+    },
+  )
+}

@@ -13,6 +13,7 @@ pub data Unit {
   name: Text,
   jurisdiction: Text,
   tenant_since: Day? = none,  // the present tenant's first day, if units.csv gives it
+  hold: Text? = none,         // the reason, if the unit is on hold
   account: Account = Account {},
   notices: List<Sending> = [],
 }
@@ -29,7 +30,7 @@ pub data Files { units: Text, charges: Text, payments: Text, notices: Text }
 
 pub data BadRecord { file: Text, message: Text }
 
-data UnitRow { unit: Text, jurisdiction: Text, tenant_since: time.Date? }
+data UnitRow { unit: Text, jurisdiction: Text, tenant_since: time.Date?, hold: Text? }
 data AmountRow { unit: Text, date: time.Date, amount: Text }
 data AmountCell { amount: Money }
 data NoticeRow { unit: Text, date: time.Date, notice: Text }
@@ -39,7 +40,7 @@ AmountRow is csv.Csv
 AmountCell is csv.Csv
 NoticeRow is csv.Csv
 
-const optional_columns: [Str] = ["tenant since"]
+const optional_columns: [Str] = ["tenant since", "hold"]
 
 type BadRow { message: Text }
 
@@ -67,10 +68,12 @@ pub fn parse(files: Files) -> List<Unit> {
       fail BadRow { message: "unit \"{row.unit}\" is listed twice" }
     }
 
+    reason = unicode.trim(row.hold else "")
     units[key] = Unit {
       name: row.unit,
       jurisdiction: row.jurisdiction,
       tenant_since: row.tenant_since?.day_number(),
+      hold: if reason.is_empty() { none } else { reason },
     }
   })
 

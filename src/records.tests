@@ -359,3 +359,21 @@ test "a former tenant's row is named as one, whatever its amount" {
   expect problem(Files { ..payment_of(each("1.200,", "1,200.00", "-5,", "5.005,", ",")), units })
     == "payments.csv: the row is dated before its unit's \"tenant since\", 2027-01-06, on line 2"
 }
+
+fn holds_with(cell: Str) -> List<Text?> {
+  units = "unit, Hold ,jurisdiction\nA-1,{cell},north\nB-2,,north\n"
+  parse(Files { ..sample(), units }).map(unit => unit.hold)
+}
+
+test "any text is the reason for a hold, without the spaces around it" {
+  reason = each("bankruptcy stay", "no", "none", "null", "false", "0", "-", "2020-01-01")
+  space = each("", "  ", "\t", "\u{a0}")
+  expect holds_with("{space}{reason}{space}") == [Text(reason), none]
+}
+
+test "a blank cell is no hold, and nor is one under another name" {
+  expect holds_with(each("", "  ", "\t", "\u{a0}", "\"\"", "\" \r\n\"")) == [none, none]
+
+  units = "unit,jurisdiction,{each("on hold", "holds")}\nA-1,north,dispute\nB-2,north,\n"
+  expect parse(Files { ..sample(), units })[0].hold is none
+}

@@ -16,6 +16,8 @@ type Report { file: Text, text: Text = "" }
 fn Report.new(unit: Unit, standing: Str, today: Day) -> Report {
   var report = Report { file: rules_file(unit.jurisdiction) }
   report.add_line("Unit {unit.name}: {standing}")
+  if unit.hold is some(reason) { report.say("On hold: {reason}") }
+
   last_paid = unit.account.last_payment_day(today).map(day => ", last paid on {date_of(day)}")
   report.say("Balance {unit.account.balance(today)}{last_paid else ""}")
 
