@@ -9,6 +9,7 @@ import ./schedule {
 import ./standing { Standing, UnknownNotice, assess, is_covered, is_standing, names_every_notice }
 
 pub type Refusal =
+  | on_hold
   | not_on_schedule
   | notice_not_sent(Text)
   | before_earliest(Day)
@@ -32,7 +33,7 @@ pub fn decide(unit: Unit, rules: Rules, today: Day, auction: Day) -> Decision {
   claim if succeeds { is_standing(unit, rules, today, result.standing) }
 
   // An auction is approved exactly when it ends a permitted process whose notices have all gone
-  // out, and no payment or notice is dated after today.
+  // out, no payment or notice is dated after today, and the unit isn't on hold.
   claim if succeeds {
     (result.refusal is none)
       == (result.standing is :scheduled(start, schedule)
@@ -46,8 +47,19 @@ pub fn decide(unit: Unit, rules: Rules, today: Day, auction: Day) -> Decision {
           schedule.steps.map(step => step.day),
           auction,
         )
-        and not has_record_between(unit, today, last_day))
+        and not has_record_between(unit, today, last_day)
+        and unit.hold is none)
   }
+
+  // Nobody's goods are sold while their unit is on hold.
+  claim if succeeds and result.refusal is none { unit.hold is none }
+
+  // A hold comes before every other reason, and the unit is stopped only if its schedule is.
+  claim if succeeds {
+    (result.refusal is some(:on_hold)) == (unit.hold is not none)
+  }
+
+  claim if unit.hold is not none { succeeds == (assess(unit, rules, today) returns _) }
 
   // Nobody's goods are sold without every notice, or during the wait after any that's on file.
   claim if succeeds and result.refusal is none {
@@ -127,6 +139,8 @@ pub fn decide(unit: Unit, rules: Rules, today: Day, auction: Day) -> Decision {
 }
 
 fn refusal_of(unit: Unit, rules: Rules, standing: Standing, today: Day, auction: Day) -> Refusal? {
+  if unit.hold is not none { return :on_hold }
+
   :scheduled(_, schedule) = standing else return :not_on_schedule
   if schedule.steps.find_where(step => not step.is_done()) is some(position) {
     return :notice_not_sent(rules.notices[position].name.written)
@@ -152,7 +166,8 @@ pub fn last_record_between(unit: Unit, after: Day, through: Day) -> Day? {
   days.filter(day => after < day <= through).max()
 }
 
-// A permitted process whose notices are all on file isn't refused, whenever it started.
+// Without a hold, a permitted process whose notices are all on file isn't refused, whenever it
+// started.
 pub proof fn finished_process_is_approved(
   unit: Unit,
   rules: Rules,
@@ -167,7 +182,7 @@ pub proof fn finished_process_is_approved(
     is_latest_sending(unit.notices, rules.notices[position], day, today)
   }
 
-  require not has_record_between(unit, today, last_day)
+  require not has_record_between(unit, today, last_day) and unit.hold is none
 
   claim if decide(unit, rules, today, auction) returns decision { decision.refusal is none }
 

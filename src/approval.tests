@@ -1,3 +1,4 @@
+import ./account { Entry }
 import ./helpers { entry, notified_unit, on, sample_rules, sending }
 
 fn refusal(unit: Unit, today: Str, auction: Str) -> Refusal? {
@@ -59,4 +60,17 @@ test "every other reason comes before a record after the auction" {
   expect refusal(unit, "2027-01-21", "2027-01-27") == :before_earliest(on("2027-01-28"))
   expect refusal(unit, "2027-01-21", "2027-01-30") == :closed_day
   expect refusal(unit, "2027-01-21", "2027-12-28") == :later_record(on("2027-12-28"))
+}
+
+test "a hold comes before every other reason, and needs no holidays for the auction's year" {
+  payments: List<Entry> = if each(false, true) { [entry("2027-02-10", 150)] } else { [] }
+  unit = Unit { ..notified_unit(payments), hold: "dispute" }
+  today = each("2027-01-02", "2027-01-19", "2027-01-21")
+  auction = each("2027-01-27", "2027-01-28", "2027-01-30", "2027-06-01", "2028-01-04")
+  expect refusal(unit, today, auction) == :on_hold
+}
+
+test "a unit on hold is stopped if its schedule is" {
+  unit = Unit { ..notified_unit(), hold: "dispute" }
+  expect refusal(unit, "2028-01-03", "2028-01-04") fails :unlisted_year(2028)
 }

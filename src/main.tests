@@ -920,3 +920,98 @@ test "a unit on hold is still stopped, or left out of a plan" with scenarios {
     },
   )
 }
+
+test "a unit on hold isn't approved, though its neighbor with the same records is" with scenarios {
+  with_holds(
+    ["A-1,north,bankruptcy stay", "A-2,north,  "],
+    ["A-1,2026-10-01,240.00", "A-2,2026-10-01,240.00"],
+    ["A-1,2026-12-10,40.00", "A-2,2026-12-10,40.00"],
+    [
+      "A-1,2026-11-02,Preliminary notice",
+      "A-1,2026-12-18,Notice of sale",
+      "A-2,2026-11-02,Preliminary notice",
+      "A-2,2026-12-18,Notice of sale",
+    ],
+    () => {
+      command = "approve site --on 2027-01-06 --auction 2027-01-13"
+      expect run_command("{command} --unit A-1") == CommandResult {
+        exit_code: 1,
+        stdout: """
+          Standing on 2027-01-06
+
+          Unit A-1: ON THE SCHEDULE
+            On hold: bankruptcy stay
+          {notified_lines}
+
+          NOT APPROVED: auction on 2027-01-13: the unit is on hold
+
+          """,
+      }
+
+      expect run_command("{command} --unit A-2") == CommandResult {
+        stdout: """
+          Standing on 2027-01-06
+
+          Unit A-2: ON THE SCHEDULE
+          {notified_lines}
+
+          APPROVED: auction on 2027-01-13, unless a payment comes in first
+
+          """,
+      }
+    },
+  )
+}
+
+test "a hold is named before an unsent notice, a closed day or a later payment" with scenarios {
+  with_holds(
+    ["A-2,north,military service"],
+    ["A-2,2026-11-01,120.00"],
+    ["A-2,2027-01-08,10.00"],
+    [],
+    () => {
+      verdict = run_command("approve site --on 2027-01-06 --unit A-2 --auction 2027-01-09")
+      expect verdict == CommandResult {
+        exit_code: 1,
+        stdout: """
+          Standing on 2027-01-06
+
+          Unit A-2: ON THE SCHEDULE
+            On hold: military service
+            Balance 120.00
+            Not counted: 1 payment or notice dated after 2027-01-06
+          {unnotified_lines}
+
+          NOT APPROVED: auction on 2027-01-09: the unit is on hold
+
+          """,
+      }
+    },
+  )
+}
+
+test "even a hold that says no is one, wherever its column is" with scenarios {
+  with_rows(
+    [],
+    ["A-1,2026-10-01,240.00"],
+    ["A-1,2026-12-10,40.00"],
+    ["A-1,2026-11-02,Preliminary notice", "A-1,2026-12-18,Notice of sale"],
+    () => {
+      write_file("site/units.csv", "Hold,unit,tenant since,jurisdiction\nno,A-1,2026-10-01,north\n")
+      verdict = run_command("approve site --on 2027-01-06 --unit a-1 --auction 2027-01-12")
+      expect verdict == CommandResult {
+        exit_code: 1,
+        stdout: """
+          Standing on 2027-01-06
+
+          Unit A-1: ON THE SCHEDULE
+            On hold: no
+          {notified_lines}
+
+          NOT APPROVED: auction on 2027-01-12: the unit is on hold
+
+          """,
+      }
+    },
+  )
+}

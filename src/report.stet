@@ -197,6 +197,7 @@ pub fn verdict(unit: Unit, rules: Rules, decision: Decision, today: Day, auction
   }
 
   reason = match refusal {
+    :on_hold => "the unit is on hold"
     :not_on_schedule => "the unit isn't on the schedule"
     :notice_not_sent(name) => "\"{name}\" still has to be sent"
     :before_earliest(earliest) => "the earliest date is {date_of(earliest)}"
