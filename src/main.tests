@@ -1015,3 +1015,32 @@ test "even a hold that says no is one, wherever its column is" with scenarios {
     },
   )
 }
+
+test "a plan doesn't offer a unit on hold for the sale" with scenarios {
+  with_holds(
+    ["A-1,north,bankruptcy stay", "A-2,north,dispute"],
+    ["A-1,2026-10-01,240.00", "A-2,2026-11-01,120.00"],
+    [],
+    ["A-1,2026-11-02,Preliminary notice", "A-1,2026-12-18,Notice of sale"],
+    () => {
+      expect run_command("plan site --on 2027-01-06 --auction 2027-02-17") == CommandResult {
+        stdout: """
+          Plan on 2027-01-06 for an auction on 2027-02-17
+
+          Unit A-1: NOT THAT DAY
+            On hold: bankruptcy stay
+            Balance 240.00
+            The unit is on hold
+
+          Unit A-2: NOT THAT DAY
+            On hold: dispute
+            Balance 120.00
+            The unit is on hold
+
+          0 ready, 0 needing notices, 2 not that day, 0 stopped, 0 left out
+
+          """,
+      }
+    },
+  )
+}

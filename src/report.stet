@@ -275,5 +275,6 @@ fn obstacle_reason(obstacle: Obstacle, today: Day) -> Text {
     :later_record(day) => "A payment or notice is dated {date_of(day)}, after {date_of(today)}"
     :before_earliest(earliest) => "The earliest date is {date_of(earliest)}"
     :closed_day => "That isn't a business day"
+    :on_hold => "The unit is on hold"
   }
 }

@@ -13,6 +13,7 @@ pub type Obstacle =
   | later_record(Day)  // the latest payment or notice, which is dated after today
   | before_earliest(Day)
   | closed_day
+  | on_hold
 
 // The notices that are left to send, which are always the rules' last ones.
 pub data Deadlines {
@@ -82,6 +83,10 @@ pub fn outlook(unit: Unit, rules: Rules, today: Day, auction: Day) -> Outlook {
     rules.calendar.knows(auction) and not rules.calendar.is_business_day(auction)
   }
 
+  // Nobody is told that a unit on hold can be sold that day, and no other is said to be on hold.
+  claim if succeeds and result is :ready | :needs_notices(_) { unit.hold is none }
+  claim if succeeds and result is :not_that_day(:on_hold) { unit.hold is not none }
+
   // An earliest date is after the sale day. A permitted process ends then, and none ends sooner.
   claim if succeeds and result is :not_that_day(:before_earliest(earliest)) {
     auction < earliest
@@ -145,6 +150,7 @@ pub fn outlook(unit: Unit, rules: Rules, today: Day, auction: Day) -> Outlook {
   proof none_is_sooner(unit, rules, today, standing, schedule)
   if auction < schedule.auction { return :not_that_day(:before_earliest(schedule.auction)) }
   if not rules.calendar.is_open(auction) { return :not_that_day(:closed_day) }
+  if unit.hold is not none { return :not_that_day(:on_hold) }
 
   sent_count = schedule.steps.find_where(step => not step.is_done()) else return :ready
   last_days = count_back(rules, sent_count, auction)

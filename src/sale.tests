@@ -69,3 +69,13 @@ test "a year's holidays are needed only if the answer gets as far as that year" 
   expect outlook_on(unit, "2027-12-20", "2027-12-30")
     == :not_that_day(:later_record(on("2027-12-21")))
 }
+
+test "a unit on hold is neither ready nor given last days, and any other answer stays" {
+  unit = Unit { ..each(notified_unit(), unnotified_unit()), hold: "dispute" }
+  expect outlook_on(unit, "2027-01-21", "2027-06-01") == :not_that_day(:on_hold)
+
+  expect outlook_on(unit, "2026-12-31", "2027-06-01") == :left_out
+  expect outlook_on(unit, "2027-01-21", "2027-01-27") is :not_that_day(:before_earliest(_))
+  expect outlook_on(unit, "2027-01-21", "2027-06-05") == :not_that_day(:closed_day)
+  expect outlook_on(unit, "2027-01-21", "2028-01-04") fails :unlisted_year(2028)
+}
