@@ -159,9 +159,12 @@ test "a reader that goes away ends the tool with 141" with scenarios {
   })
 }
 
-test "all that schedule and approve print matches a model" (case: Case, delay: ModelDay)
+// A hold cuts most answers short, so only the tests that are about holds keep them.
+
+test "all that schedule and approve print matches a model" (drawn: Case, delay: ModelDay)
     with scenarios {
   set_time_limit(120s)
+  case = drawn.without_holds()
   scenarios.run(main, autostart: false, () => {
     for (name, text) in case.files() { write_file("f/{name}", text) }
     for today in 0..=70 by 5 {
@@ -183,7 +186,7 @@ test "all that plan prints matches a model" (drawn: Case, delay: ModelDay) with 
   scenarios.run(main, autostart: false, () => {
     for today in 0..=70 by 7 {
       // As they're drawn, most units have a later record, which leaves nothing to plan.
-      for case in [drawn, drawn.as_of(today)] {
+      for case in [drawn.without_holds(), drawn.without_holds().as_of(today)] {
         for (name, text) in case.files() { write_file("f/{name}", text) }
         for auction in [today + delay - 1, today + delay + 10] {
           printed = run_command("plan f --on {date(today)} --auction {date(auction)}")
@@ -194,16 +197,80 @@ test "all that plan prints matches a model" (drawn: Case, delay: ModelDay) with 
   })
 }
 
-// The next three tests use the model only for its files and its closed days, so they don't share
+test "with holds, all that each command prints matches a model" (drawn: Case, delay: ModelDay)
+    with scenarios {
+  set_time_limit(120s)
+  scenarios.run(main, autostart: false, () => {
+    for today in 14..=70 by 14 {
+      auction = today + delay
+      options = "--on {date(today)} --auction {date(auction)}"
+      for case in [drawn, drawn.as_of(today)] {
+        for (name, text) in case.files() { write_file("f/{name}", text) }
+        scheduled = run_command("schedule f --on {date(today)}")
+        expect (scheduled.exit_code, scheduled.stdout) == case.schedule(today)
+
+        planned = run_command("plan f {options}")
+        expect (planned.exit_code, planned.stdout) == case.plan(today, auction)
+
+        verdict = run_command("approve f {options} --unit U0")
+        expect (verdict.exit_code, verdict.stdout) == case.units()[0].approve(today, auction)
+      }
+    }
+  })
+}
+
+// The next four tests use the model only for its files and its closed days, so they don't share
 // its reading of the rules.
+
+// Returns what `schedule`, `approve` and `plan` say of one unit.
+fn answers(
+  case: Case,
+  unit: Str,
+  today: Int,
+  auction: Int,
+) -> (CommandResult, CommandResult, CommandResult) {
+  for (name, text) in case.files() { write_file("f/{name}", text) }
+  options = "--on {date(today)} --unit {unit}"
+  scheduled = run_command("schedule f {options}")
+  verdict = run_command("approve f {options} --auction {date(auction)}")
+  (scheduled, verdict, run_command("plan f {options} --auction {date(auction)}"))
+}
+
+test "a hold stops its unit's sale, and changes no schedule and no other unit" (
+  drawn: Case,
+  delay: ModelDay,
+) with scenarios {
+  set_time_limit(120s)
+  scenarios.run(main, autostart: false, () => {
+    for today in [20, 45, 70] {
+      case = drawn.as_of(today)
+      for unit in case.units() {
+        held = answers(case, unit.name, today, today + delay)
+        cleared = answers(case.without_holds(), unit.name, today, today + delay)
+        if not unit.is_on_hold() {
+          expect held == cleared
+          continue
+        }
+
+        (scheduled, verdict, planned) = held
+        expect scheduled.exit_code == cleared.0.exit_code
+        expect scheduled.stdout.lines().filter(line => not line.starts_with("  On hold: "))
+          == cleared.0.stdout.lines()
+        expect verdict.exit_code == 1 and not verdict.stdout.contains("\nAPPROVED")
+        expect planned.stdout.contains("\n0 ready, 0 needing notices")
+      }
+    }
+  })
+}
 
 // Returns the date that follows `lead` in the first line that has it.
 fn date_after(lead: Str, printed: Str) -> Text? { (try printed.cut_text(lead).1).first_bytes(10) }
 
 test "a manager who follows the schedule gets the auction that it offered, and none sooner" (
-  case: Case,
+  drawn: Case,
 ) with scenarios {
   set_time_limit(120s)
+  case = drawn.without_holds()
   scenarios.run(main, autostart: false, () => {
     for (name, text) in case.files() { write_file("f/{name}", text) }
     write_file("f/notices.csv", "unit,date,notice\n")
@@ -251,7 +318,7 @@ test "a manager who meets each last day gets the auction, and one who misses any
   set_time_limit(120s)
   scenarios.run(main, autostart: false, () => {
     for today in 0..=70 by 7 {
-      case = drawn.as_of(today)
+      case = drawn.without_holds().as_of(today)
       for (name, text) in case.files() { write_file("f/{name}", text) }
       earlier = read_file("f/notices.csv") else panic("it was just written")
       auction = date(today + delay + 5)

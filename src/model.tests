@@ -47,10 +47,18 @@ data Law {
 
 type Place = Int where 0 <= it <= 1
 
+table Hold | cell: Str                | reason: Str {
+  blank    | ""                       | ""
+  spaces   | "  "                     | ""
+  word     | " no "                   | "no"
+  quoted   | "\"Disputed, see file\"" | "Disputed, see file"
+}
+
 data Tenant {
   place: Place,
   // whether units.csv has a `tenant since`, which is then the day of the first row
   has_since: Bool,
+  hold: Hold,
   charges: [(ModelDay, Amount); 5],
   drawn_payments: ([(ModelDay, Amount); 5], UpToFive),
   sent: [([ModelDay; 3], UpToThree); 3],
@@ -158,11 +166,12 @@ fn csv_file(last_column: Str, rows: [(Text, Int, Text)]) -> Text {
 }
 
 pub fn Case.files(self) -> List<(Text, Text)> {
-  var units = "unit,jurisdiction,tenant since\n"
+  var units = "unit,jurisdiction,tenant since,hold\n"
   var charges = List<(Text, Int, Text)>(), payments = List<(Text, Int, Text)>()
   var notices = List<(Text, Int, Text)>()
   for unit in @units() {
-    units.add("{unit.name},place{unit.tenant.place},{unit.since_cell()}\n")
+    hold = unit.tenant.hold.cell
+    units.add("{unit.name},place{unit.tenant.place},{unit.since_cell()},{hold}\n")
     for (day, amount) in unit.tenant.charges { charges.push((unit.name, day, amount.text)) }
     for (day, amount) in unit.tenant.payments() {
       payments.push((unit.name.lower_ascii(), day, amount.text))
@@ -320,9 +329,13 @@ fn Unit.quote(self, names: List<Text>, days: [Int]) -> Text {
   text
 }
 
+pub fn Unit.is_on_hold(self) -> Bool { not @tenant.hold.reason.is_empty() }
+
 fn Unit.heading(self, standing: Str, today: Int) -> Text {
   balance = total_by(@tenant.charges, today) - total_by(@tenant.payments(), today)
-  var text = "Unit {@name}: {standing}\n  Balance {money(balance)}"
+  var text = "Unit {@name}: {standing}\n"
+  if @is_on_hold() { text.add("  On hold: {@tenant.hold.reason}\n") }
+  text.add("  Balance {money(balance)}")
   if @last_paid(today) is some(day) { text.add(", last paid on {date(day)}") }
   text.add("\n")
 
@@ -425,6 +438,8 @@ pub fn Case.schedule(self, today: Int) -> (Int, Text) {
 
 // Returns why the auction isn't approved, with any rules that are quoted for it.
 fn Unit.refusal(self, today: Int, auction: Int) -> Text? {
+  if @is_on_hold() { return "the unit is on hold\n" }
+
   start = @start(today) else return "the unit isn't on the schedule\n"
   steps = @steps(start, today)
   for number in 0..@law.waits().size {
@@ -499,6 +514,7 @@ fn Unit.planned(self, today: Int, auction: Int) -> Planned {
   // There are only two years, so the last days are in this one or in that of a day that's checked.
   @need_holidays([auction])
   if not @law.is_open(auction) { return @not_that_day("That isn't a business day", today) }
+  if @is_on_hold() { return @not_that_day("The unit is on hold", today) }
 
   var lines = "", next = auction
   for number, wait in reverse @law.waits() {
@@ -549,6 +565,12 @@ pub fn Case.as_of(self, today: Int) -> Case {
     }
   }
 
+  case
+}
+
+pub fn Case.without_holds(self) -> Case {
+  var case = self
+  for edit tenant in case.drawn_tenants.0 { tenant.hold = :blank }
   case
 }
 
