@@ -56,7 +56,10 @@ The rest:
 - A file of charges, payments or notices is refused if it seems to hide a row: if a cell of several
   lines has both a unit's name and a date between its commas, or a column's name ends in a date.
 - So is units.csv, if a cell of several lines, between `unit` and `tenant since`, has a date just
-  where a hidden row would have that unit's.
+  where a hidden row would have that unit's. That goes for a hold's own cell too.
+- It's also refused if such a cell, between `unit` and `hold`, seems to give a unit another row's
+  hold. Its first and last lines then have the commas to end one row and start another, and it has a
+  ditto mark at one end, or the unit's jurisdiction just where a hidden row would.
 - A row from before its unit's `tenant since` is reported as such whatever its amount, even 0.00. It
   stops the run even if `--unit` names another unit. So does a `tenant since` that's neither blank
   nor a date.

@@ -191,7 +191,8 @@ fn each_row<Row: csv.Csv + Owned>(
     while reader.next() {
       if reader.row.all(cell => cell.is_blank()) { continue }
       if reader.row.any(cell => hides_row(cell, unit_keys))
-          or (columns.has("jurisdiction") and hides_tenant_since(reader.names, reader.row)) {
+          or (columns.has("jurisdiction") and hides_tenant_since(reader.names, reader.row))
+          or (columns.has("jurisdiction") and hides_hold(reader.names, reader.row)) {
         fail BadRecord {
           file,
           message: "a pair of quotes seems to hide another row in a cell, on line {reader.line}",
@@ -245,6 +246,29 @@ fn hides_tenant_since(names: [Text], row: [Text]) -> Bool {
       cells = last_line.split(',').list()
       if cells.size > at and is_date(cells[since_at].trim()) { return true }
     }
+  }
+
+  false
+}
+
+// Likewise, such a cell between `unit` and `hold` gives a unit another row's hold. Any text could
+// be a hold, so a hidden row is told from an address by a ditto mark or by its jurisdiction.
+fn hides_hold(names: [Text], row: [Text]) -> Bool {
+  (some(unit_at), some(hold_at), some(jurisdiction_at)) =
+    (names.find("unit"), names.find("hold"), names.find("jurisdiction")) else return false
+  for at in min(unit_at, hold_at) + 1..max(unit_at, hold_at) {
+    (_, some(last_line)) = row[at].cut_last('\n') else continue
+
+    // The cell's first line would be the end of one row, and its last line the start of another.
+    row_end = row[at].cut('\n').0.split(',').list()
+    row_start = last_line.split(',').list()
+    if row_end.size < names.size - at or row_start.size <= at { continue }
+
+    hidden = row_start[..at] + row_end.last_items(names.size - at)
+    is_row = row_end[0].is_blank()
+      or row_start[at].is_blank()
+      or hidden[jurisdiction_at].trim() == row[jurisdiction_at].trim()
+    if is_row and hidden[hold_at].trim() != row[hold_at].trim() { return true }
   }
 
   false

@@ -250,6 +250,11 @@ test "a memo whose line is too short to be part of a row hides no tenant since" 
   expect parse(Files { ..sample(), units })[0].tenant_since == on("2026-12-01")
 }
 
+fn only_units(units: Str) -> Files {
+  no_amounts = "unit,date,amount"
+  Files { units, charges: no_amounts, payments: no_amounts, notices: "unit,date,notice" }
+}
+
 test "each unit that's read has the tenant since that was typed for it" (sheet: Sheet) {
   row_end = if sheet.is_cr_lf { "\r\n" } else { "\n" }
   var text = sheet.line(["unit", "jurisdiction", "tenant since", "memo"]) + row_end
@@ -257,15 +262,7 @@ test "each unit that's read has the tenant since that was typed for it" (sheet: 
     text.add(sheet.line(["U{at}", "north", near_days[at], Text(memo.cell)]) + row_end)
   }
 
-  no_amounts = "unit,date,amount"
-  files = Files {
-    units: text,
-    charges: no_amounts,
-    payments: no_amounts,
-    notices: "unit,date,notice",
-  }
-
-  units = parse(files) catch _ {
+  units = parse(only_units(text)) catch _ {
     // A log's lines begin with dates, as rows do if that column comes first.
     expect sheet.memos.any(memo => memo.is_slip)
       or (sheet.memos.has(:call_log) and text.trim().starts_with("tenant since"))
@@ -376,4 +373,39 @@ test "a blank cell is no hold, and nor is one under another name" {
 
   units = "unit,jurisdiction,{each("on hold", "holds")}\nA-1,north,dispute\nB-2,north,\n"
   expect parse(Files { ..sample(), units })[0].hold is none
+}
+
+test "a hold can't be lost or moved between two ditto marks" {
+  // A-2 has no rows, so nothing else would show that it's gone.
+  units = each(
+    "unit,tenant,jurisdiction,hold\nA-1,,,\nB-2,\",north,dispute\nA-2,\",south,\n",
+    "unit,tenant,jurisdiction,hold\nA-1,,,\nB-2,\",north,\nA-2,\",north,dispute\n",
+    "hold,jurisdiction,tenant,unit\n,,,A-1\n,north,\",A-2\ndispute,north,\",B-2\n",
+  )
+  expect problem(Files { ..sample(), units })
+    == "units.csv: a pair of quotes seems to hide another row in a cell, on line 3"
+}
+
+test "an address with as many commas as a row hides no hold" {
+  address = "\"5 Elm St, Apt 2\nSpringfield, IL, 62704\""
+  units = "unit,jurisdiction,address,hold\nA-1,north,{address},\nB-2,north,{address},dispute\n"
+  expect parse(Files { ..sample(), units }).map(unit => unit.hold) == [none, "dispute"]
+}
+
+test "each unit that's read has the hold that was typed for it" (sheet: Sheet, is_held: [Bool; 3]) {
+  row_end = if sheet.is_cr_lf { "\r\n" } else { "\n" }
+  var text = sheet.line(["unit", "jurisdiction", "hold", "memo"]) + row_end
+  var typed = Map<Text, Text>()
+  for at, memo in sheet.memos {
+    hold: Text = if is_held[at] { "case {at}" } else { "" }
+    text.add(sheet.line(["U{at}", "north", hold, Text(memo.cell)]) + row_end)
+    typed["U{at}"] = hold
+  }
+
+  units = parse(only_units(text)) catch _ {
+    expect sheet.memos.any(memo => memo.is_slip)
+    return
+  }
+
+  for unit in units { expect typed.get(unit.name) == (unit.hold else "") }
 }
