@@ -23,7 +23,8 @@
 9. No auction is approved while a payment or notice of that unit is left uncounted, whatever its
    date. Those are the ones dated after `--on`, which the report calls "Not counted".
 10. If nothing more is paid and each notice goes out on the last day that `plan` gives, `approve`
-    accepts the sale on the sale day. If any goes out on a later business day, it doesn't.
+    accepts the sale on the sale day, unless the unit has been put on hold since. If any goes out on
+    a later business day, it doesn't.
 11. A unit is `READY` exactly when `approve` accepts it for the same two dates.
 12. No unit that `plan` gives a later earliest date could have made the sale day, with notices
     that go out on business days.

@@ -379,7 +379,8 @@ pub proof fn approval_was_in_time(
   }
 }
 
-// If each notice that's left goes out on its last day, and no other does, the sale isn't refused.
+// If each notice that's left goes out on its last day, and no other does, the sale isn't refused,
+// unless the unit has been put on hold since.
 pub proof fn last_days_are_approved(
   unit: Unit,
   rules: Rules,
@@ -394,6 +395,7 @@ pub proof fn last_days_are_approved(
     and deadlines.last_days == last_days
   require has_sent_on(unit, rules, today, last_days, later, asked_on)
     and today <= asked_on <= auction
+  require later.hold is none
 
   claim if decide(later, rules, asked_on, auction) returns decision { decision.refusal is none }
 

@@ -135,3 +135,10 @@ pub fn assess(unit: Unit, rules: Rules, today: Day) -> Standing {
   proof known_plan_stands(rules, unit.notices, start.day, today, schedule)
   :scheduled(start, schedule)
 }
+
+// A hold pauses no wait and cancels no notice.
+pub proof fn hold_changes_no_standing(unit: Unit, hold: Text?, rules: Rules, today: Day) {
+  claim if assess(unit, rules, today) returns standing {
+    assess(Unit { ..unit, hold }, rules, today) returns other and other == standing
+  }
+}
