@@ -60,6 +60,7 @@ pub fn parse(files: Files) -> List<Unit> {
 
   var units = Map<Text, Unit>()
   each_row<UnitRow>("units.csv", files.units, Set(), (row, _) => {
+    // A unit starts with no records, and each of the other files keeps this true.
     invariant has_no_former_records(units)
 
     key = unicode.name_key(row.unit)
