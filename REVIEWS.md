@@ -78,3 +78,81 @@ pasted twice, a notice that's a year old, and one that was sent on a Sunday.
 
 Two smaller things: `plan` gives no last days for a unit on hold, which is the open question in
 NOTES.md, and a line break in a hold is printed as the replacement character, U+FFFD.
+
+## 2027-01-06, at d59553f (the same code, looking where the last review didn't)
+I tried ditto marks in several columns at once, under 11 layouts of payments.csv and 120 of
+units.csv, and quotes in a header. I also tried odd folder and jurisdiction names, huge waits, 16,384
+columns, a million blank rows, a file pasted twice or rewritten during a run, one facility inside
+another, and the program's output as its input. Nothing panicked or was slow.
+
+I compared `schedule` and `plan` with a model of my own on 2,000 generated accounts, with up to 11
+notices, leap years, weeks of one business day and payments on the day that a wait ends. In 439, a
+year's holidays that I'd left out stopped the schedule or the plan. Every date that I compared
+agreed. All 625 plans with last days led to an approval, and to none once a notice was a business day
+late.
+
+Unless a case says otherwise, it has the rules, records and command of the review above.
+
+### Bugs, worst first
+All three are rare, and each gets an auction approved with no warning.
+
+**1. Ditto marks can lose a payment or a notice.** Let units.csv list A-1, A-2 and A-3, all in
+northland. In this payments.csv, every row has its five cells, and A-1 pays all that it owes:
+
+    unit,date,amount,method,memo
+    A-3,2027-01-04,90.00,cash,rent
+    A-2,2027-01-05,240.00,",arrears
+    A-1,",",card,"
+
+- Right: refuse the file, with exit 2. Rule 7 in NOTES.md says that no payment is overlooked, and
+  this isn't among README.md's slips. With the cells written out, A-1's balance is 0.00.
+- Got: "Balance 240.00", APPROVED, exit 0.
+- A notice is lost in the same way. Under `unit,date,notice,via,by`, after A-1's two notices, write
+  `A-2,2027-01-05,Notice of sale,",Kim` and `A-1,",",email,"`. It's APPROVED, though with the cells
+  written out, the earliest date is 2027-01-28.
+- Two ditto marks are enough if the second row also has a typo. Under `unit,date,amount,memo`, write
+  `A-1,2027-01-04,5.00,"` and then `A-1,2027-1-5,230.00,"` or `A1,2027-01-05,230.00,"`. The 230.00
+  is lost, and it's APPROVED. Rule 7 says that such a row stops the run, as it does without the typo.
+
+**2. Ditto marks can lose a hold or a `tenant since`, even in rows that have every cell.** The last
+review's case needed a short row. A-2 has no records, as if it's vacant. Each of these is units.csv:
+
+    unit,jurisdiction,size,note,hold
+    A-0,northland,5x5,gate,
+    A-1,northland,",gate,stay
+    A-2,",",",
+
+    unit,size,note,jurisdiction,tenant since
+    A-0,5x5,gate,northland,
+    A-1,",",",2027-01-01
+    A-2,5x5,",northland,
+
+- Right: refuse the file, or at least the auction, by rules 13 and 8. README.md's slips say that a
+  hold may be lost by stray quotes "other than ditto marks". With the cells written out, the first
+  is NOT APPROVED for the hold, and the second stops at the former tenant's charge.
+- Got: APPROVED, exit 0, for both. The first has no "On hold" line.
+
+**3. A stray quote in the header loses every payment up to the next quote.** This is payments.csv:
+
+    unit,date,amount,"memo
+    A-1,2027-01-04,200.00,cash
+    A-1,2027-01-05,40.00,"
+
+- Right: refuse the file, by rule 7. NOTES.md also says that a file is refused "if a cell of several
+  lines has both a unit's name and a date between its commas", as this one does.
+- Got: "Balance 240.00", APPROVED, exit 0, for a tenant who has paid in full.
+
+### Gaps for the owner to decide on
+Each of these got an auction approved, and README.md's slips don't make it plain. The first two take
+just one ordinary slip, so they're likelier than any of the bugs:
+- A charge has last year's date. A-1 pays 240.00 on 2027-01-05, and owes only the 120.00 that was due
+  on 2027-01-01, so it's off the schedule. With that typed as 2026-01-01, the old notices still
+  count. Likewise, a notice of sale that's sent again on 2027-01-05 and typed as 2026 is ignored.
+- A holiday is named in the middle of its line, as in
+  `holidays 2026: 01-01 # New Year, 05-25, 11-26, 12-25 # Christmas`. The later holidays are then
+  part of the comment, and an auction on 2027-01-12, the wait's last day, is approved.
+- A rules file is cut short after `holidays 2027: 01-01`, and an auction on the holiday 2027-01-18 is
+  approved. The owner has settled that no file has to show that it's whole, but README.md doesn't
+  say that holidays can be lost.
+- Under `unit,date,amount,memo`, the payment `A-1,2027-01-05,1,200.00 cash` is read as 1.00.
+- A ditto mark that's typed as `""` under another unit's hold is a blank cell, and so no hold.
