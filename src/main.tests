@@ -1111,3 +1111,69 @@ test "a plan doesn't offer a unit on hold for the sale" with scenarios {
     },
   )
 }
+
+// Unless a test changes these files, A-1 owes 240.00 and may be auctioned on 2027-01-13.
+fn with_debt(scene: fn()) {
+  with_rows(
+    ["A-1,north", "A-2,north", "A-3,north"],
+    ["A-1,2026-10-01,240.00"],
+    [],
+    ["A-1,2026-11-02,Preliminary notice", "A-1,2026-12-18,Notice of sale"],
+    scene,
+  )
+}
+
+const approve_debt = "approve site --on 2027-01-06 --unit A-1 --auction 2027-01-13"
+
+const every_command: [Str] = [
+  schedule_site,
+  approve_debt,
+  "plan site --on 2027-01-06 --auction 2027-01-13",
+]
+
+test "a cell or a column's name of several lines stops every command" with scenarios {
+  (file, text, line) = each(
+    (
+      "payments.csv",
+      """
+        unit,date,amount,method,memo
+        A-3,2027-01-04,90.00,cash,rent
+        A-2,2027-01-05,240.00,",arrears
+        A-1,",",card,"
+
+        """,
+      3,
+    ),
+    (
+      "payments.csv",
+      "unit,date,amount,\"memo\nA-1,2027-01-04,200.00,cash\nA-1,2027-01-05,40.00,\"\n",
+      1,
+    ),
+    (
+      "notices.csv",
+      "unit,date,notice,via,by\nA-2,2027-01-05,Notice of sale,\",Kim\nA-1,\",\",email,\"\n",
+      2,
+    ),
+    ("units.csv", "unit,jurisdiction,size,note,hold\nA-1,north,\",gate,stay\nA-2,\",\",\",\n", 2),
+    (
+      "units.csv",
+      "unit,size,note,jurisdiction,tenant since\nA-1,\",\",\",2027-01-01\nA-2,5x5,\",north,\n",
+      2,
+    ),
+    ("units.csv", "unit,tenant,jurisdiction\nA-0,Ann Lee,north\nA-1,\",north\nB-1,\",south\n", 3),
+    (
+      "units.csv",
+      "unit,jurisdiction,address,hold\nA-1,north,5 Elm St,\nA-2,north,\"12 Main St\nSpringfield\",\n",
+      3,
+    ),
+  )
+  with_debt(() => {
+    write_file("site/{file}", text)
+    for command in every_command {
+      expect run_command(command) == bad_record(
+        "{file}: a cell has a line break, on line {line}. Check for stray quotes, and keep each "
+          + "cell on one line"
+      )
+    }
+  })
+}
