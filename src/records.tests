@@ -409,3 +409,96 @@ test "each unit that's read has the hold that was typed for it" (sheet: Sheet, i
 
   for unit in units { expect typed.get(unit.name) == (unit.hold else "") }
 }
+
+// Each list, with three of its columns and two rows.
+table Listing | header: Str              | first: Str              | second: Str {
+  units       | "unit,jurisdiction,hold" | "A-1,north,dispute"     | "B-2,south,"
+  charges     | "unit,date,amount"       | "A-1,2027-01-04,5.00"   | "B-2,2027-01-05,7.00"
+  payments    | "date,unit,amount"       | "2027-01-04,A-1,5.00"   | "2027-01-05,B-2,7.00"
+  notices     | "unit,date,notice"       | "A-1,2027-01-04,Notice" | "B-2,2027-01-05,Notice"
+}
+
+// Returns files in which this list is `text`, and the others have no records.
+fn Listing.with_text(self, text: Str) -> Files {
+  empty = only_units("unit,jurisdiction\nA-1,north\nB-2,south\n")
+  match self {
+    :units => Files { ..empty, units: text }
+    :charges => Files { ..empty, charges: text }
+    :payments => Files { ..empty, payments: text }
+    :notices => Files { ..empty, notices: text }
+  }
+}
+
+fn Listing.row_count(self, units: [Unit]) -> Int {
+  units.sum(unit => match self {
+    :units => 1
+    :charges => unit.account.charges.size
+    :payments => unit.account.payments.size
+    :notices => unit.notices.size
+  })
+}
+
+// Returns every text of up to `count` pieces.
+fn texts_of(pieces: [Str], count: Int) -> List<Text> {
+  if count == 0 { return [""] }
+  [Text("")] + texts_of(pieces, count - 1).flat_map(rest => pieces.map(piece => "{piece}{rest}"))
+}
+
+// Returns the line with a ditto mark in place of each choice of its cells.
+fn with_dittos(line: Str) -> List<Text> {
+  (first, some(rest)) = line.cut(',') else return [line, "\""]
+  with_dittos(rest).flat_map(end => [first, "\""].map(cell => "{cell},{end}"))
+}
+
+test "wherever there are ditto marks, each line is read as its own row, or the run stops" {
+  listing = each(Listing.all)
+  for names in with_dittos("via,memo") {
+    for first in with_dittos("{listing.first},x,y") {
+      for second in with_dittos("{listing.second},x,y") {
+        text = "{listing.header},{names}\n{first}\n{second}\n"
+        units = parse(listing.with_text(text)) catch _ {
+          expect text.has('"')
+          continue
+        }
+
+        expect (text, listing.row_count(units)) == (text, 2)
+      }
+    }
+  }
+}
+
+const one_line_advice = "Check for stray quotes, and keep each cell on one line"
+
+// Returns the line of the first row that has a line break in a cell, as any CSV reader sees it.
+fn first_row_of_several_lines(text: Str) -> Int? {
+  var reader = csv.reader(text, ',')
+  while reader.next() {
+    if reader.row.any(cell => cell.has('\n') or cell.has('\r')) { return reader.line }
+  }
+
+  none
+}
+
+test "a list is refused for a line break exactly when a cell or a column's name has one" {
+  listing = each(Listing.all)
+  (before, after) = each(
+    (Text("\u{feff}"), ",{listing.header}\nx,{listing.first}\n"),
+    ("{listing.header},memo\r\n\n{listing.first},", Text("")),
+    ("memo,{listing.header}\n", ",{listing.first}\n"),
+  )
+  for typed in texts_of(["\"", ",", "\n", "\r", " "], 6) {
+    text = "{before}{typed}{after}"
+    found = problem(listing.with_text(text))
+    broken = first_row_of_several_lines(text) catch _ {
+      expect found != "none"
+      continue
+    }
+
+    if broken is some(line) {
+      expect (text, found)
+        == (text, "{listing.name}.csv: a cell has a line break, on line {line}. {one_line_advice}")
+    } else {
+      expect not found.contains(one_line_advice)
+    }
+  }
+}
