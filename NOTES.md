@@ -31,6 +31,7 @@
 13. No auction is approved for a unit that's on hold.
 14. A hold changes nothing for any other unit, and once it's cleared, every answer is as if it had
     never been there.
+15. No quote ever joins two lines into one row: each line is read as its own row, or the run stops.
 
 ## Other rules that a user would notice
 The owner has settled these:
@@ -54,13 +55,10 @@ The owner has settled these:
 
 The rest:
 - The names of units and notices match whatever their case. A jurisdiction is a file's name.
-- A file of charges, payments or notices is refused if it seems to hide a row: if a cell of several
-  lines has both a unit's name and a date between its commas, or a column's name ends in a date.
-- So is units.csv, if a cell of several lines, between `unit` and `tenant since`, has a date just
-  where a hidden row would have that unit's. That goes for a hold's own cell too.
-- It's also refused if such a cell, between `unit` and `hold`, seems to give a unit another row's
-  hold. Its first and last lines then have the commas to end one row and start another, and it has a
-  ditto mark at one end, or the unit's jurisdiction just where a hidden row would.
+- A file of charges, payments or notices is refused if a column's name ends in a date, since a row
+  then seems to be on the header's line.
+- A line break in a cell is reported before anything else that's wrong with its file, even in an
+  earlier row. A CR with no LF after it counts as one outside quotes too.
 - A row from before its unit's `tenant since` is reported as such whatever its amount, even 0.00. It
   stops the run even if `--unit` names another unit. So does a `tenant since` that's neither blank
   nor a date.
@@ -84,8 +82,7 @@ The rest:
 - In `schedule`, a unit that doesn't qualify yet gets the date on which it will, but no notices or
   auction date. `plan` plans it from that date, with every notice still to send.
 - An option that's given twice is refused, so `--unit` names just one unit.
-- A hold's reason is printed on one line, even if its cell has several. A cell with nothing but
-  spaces of any kind, tabs or line breaks is blank.
+- A hold's cell is blank if it has nothing but spaces of any kind, or tabs.
 - `approve` doesn't need the holidays of the auction's year to refuse a unit on hold.
 - `approve` refuses a date before `--on`. It also refuses if a payment or notice is dated after
   `--on` and no later than the auction, so asking about an earlier day can't get around one. It

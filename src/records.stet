@@ -59,7 +59,7 @@ pub fn parse(files: Files) -> List<Unit> {
   }
 
   var units = Map<Text, Unit>()
-  each_row<UnitRow>("units.csv", files.units, Set(), (row, _) => {
+  each_row<UnitRow>("units.csv", files.units, (row, _) => {
     // A unit starts with no records, and each of the other files keeps this true.
     invariant has_no_former_records(units)
 
@@ -90,7 +90,7 @@ pub fn parse(files: Files) -> List<Unit> {
     edit units,
     (edit account, entry) => account.payments.push(entry),
   )
-  each_row<NoticeRow>("notices.csv", files.notices, Set.of(units.keys()), (row, _) => {
+  each_row<NoticeRow>("notices.csv", files.notices, (row, _) => {
     invariant has_no_former_records(units)
 
     edit unit = units.get(unicode.name_key(row.unit)) else fail unknown_unit(row.unit)
@@ -119,7 +119,7 @@ inline fn each_entry(file: Str, text: Str, edit units: Units, add: fn(edit Accou
 
   // If the whole file can be added up, so can any part of an account.
   var total: Money = 0
-  each_row<AmountRow>(file, text, Set.of(units.keys()), (row, reader) => {
+  each_row<AmountRow>(file, text, (row, reader) => {
     invariant has_no_former_records(units)
 
     edit unit = units.get(unicode.name_key(row.unit)) else fail unknown_unit(row.unit)
@@ -161,14 +161,14 @@ fn ignored_cell_after_amount(reader: csv.Reader) -> Str? {
 
 fn is_digits(text: Str) -> Bool { text.bytes.all(byte => byte.is_digit()) }
 
-// `unit_keys` has the units that a row may be about.
 fn each_row<Row: csv.Csv + Owned>(
   file: Str,
   text: Str,
-  unit_keys: Set<Text>,
   handle: fn(Row, csv.Reader) fails BadRow | csv.RecordError,
 ) {
   {
+    check_one_line_per_row(file, text)
+
     var reader = csv.named_reader(text, ',')
     reader.rename_columns(name => name.trim().lower_ascii())
 
@@ -191,14 +191,6 @@ fn each_row<Row: csv.Csv + Owned>(
 
     while reader.next() {
       if reader.row.all(cell => cell.is_blank()) { continue }
-      if reader.row.any(cell => hides_row(cell, unit_keys))
-          or (columns.has("jurisdiction") and hides_tenant_since(reader.names, reader.row))
-          or (columns.has("jurisdiction") and hides_hold(reader.names, reader.row)) {
-        fail BadRecord {
-          file,
-          message: "a pair of quotes seems to hide another row in a cell, on line {reader.line}",
-        }
-      }
 
       row = reader.decode<Row>(csv.RecordOptions {
         trim_cells: true,
@@ -218,61 +210,42 @@ fn each_row<Row: csv.Csv + Owned>(
   }
 }
 
-const cell_ends = ascii_set(",\n")
+// Where a byte leaves its cell. After a closing quote, another one makes the pair that stands for
+// a quote.
+type Place = cell_start | plain | quoted | after_quote
 
-// Stray quotes in two rows, such as ditto marks, make one cell of all that's between them. That
-// takes in a line break, a unit and a date, whatever the order of the columns.
-fn hides_row(cell: Str, unit_keys: Set<Text>) -> Bool {
-  if not cell.has('\n') { return false }
-
-  parts = cell.split_in(cell_ends)
-  parts.any(part => is_date(part.trim()))
-    and parts.any(part => unit_keys.has(unicode.name_key(part)))
+table place_after(place: Place, byte: u8) -> Place {
+  :quoted                     | '"'         => :after_quote
+  :quoted                     | _           => :quoted
+  :cell_start or :after_quote | '"'         => :quoted
+  _                           | ',' or '\n' => :cell_start
+  _                           | _           => :plain
 }
 
-// In units.csv, such a cell between the two columns gives a unit another row's `tenant since`. Its
-// own is then in the cell's first or last line, as far from the row's end or start as that column.
-fn hides_tenant_since(names: [Text], row: [Text]) -> Bool {
-  (some(unit_at), some(since_at)) =
-    (names.find("unit"), names.find("tenant since")) else return false
-  for at in min(unit_at, since_at)..max(unit_at, since_at) {
-    (_, some(last_line)) = row[at].cut_last('\n') else continue
-
-    // A line with too few commas to reach from this cell to there is no part of a row.
-    if unit_at < since_at {
-      cells = row[at].cut('\n').0.split(',').list()
-      extra = cells.size - (names.size - at)
-      if extra >= 0 and is_date(cells[extra + since_at - at].trim()) { return true }
-    } else {
-      cells = last_line.split(',').list()
-      if cells.size > at and is_date(cells[since_at].trim()) { return true }
+// Stray quotes, such as ditto marks, make one cell of all the rows between them, and nothing tells
+// that from an address. This looks at the text itself, since such a row may not be valid CSV.
+fn check_one_line_per_row(file: Str, text: Str) {
+  bytes = text.trim_prefix("\u{feff}").bytes
+  var line = 1, place = Place.cell_start
+  for at, byte in bytes {
+    if place == :quoted and byte is '\n' | '\r' {
+      fail broken_row(file, "a cell has a line break", line)
     }
-  }
 
-  false
+    if byte == '\r' and bytes.get(at + 1) != '\n' {
+      fail broken_row(file, "a CR isn't followed by an LF", line)
+    }
+
+    if byte == '\n' { line += 1 }
+    place = place_after(place, byte)
+  }
 }
 
-// Likewise, such a cell between `unit` and `hold` gives a unit another row's hold. Any text could
-// be a hold, so a hidden row is told from an address by a ditto mark or by its jurisdiction.
-fn hides_hold(names: [Text], row: [Text]) -> Bool {
-  (some(unit_at), some(hold_at), some(jurisdiction_at)) =
-    (names.find("unit"), names.find("hold"), names.find("jurisdiction")) else return false
-  for at in min(unit_at, hold_at) + 1..max(unit_at, hold_at) {
-    (_, some(last_line)) = row[at].cut_last('\n') else continue
-
-    // The cell's first line would be the end of one row, and its last line the start of another.
-    row_end = row[at].cut('\n').0.split(',').list()
-    row_start = last_line.split(',').list()
-    if row_end.size < names.size - at or row_start.size <= at { continue }
-
-    hidden = row_start[..at] + row_end.last_items(names.size - at)
-    is_row = row_end[0].is_blank()
-      or row_start[at].is_blank()
-      or hidden[jurisdiction_at].trim() == row[jurisdiction_at].trim()
-    if is_row and hidden[hold_at].trim() != row[hold_at].trim() { return true }
+fn broken_row(file: Str, problem: Str, line: Int) -> BadRecord {
+  BadRecord {
+    file,
+    message: "{problem}, on line {line}. Check for stray quotes, and keep each cell on one line",
   }
-
-  false
 }
 
 fn is_date(text: Str) -> Bool { time.Date.parse(text) is not none }

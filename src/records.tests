@@ -30,6 +30,12 @@ test "each row goes to its unit, as a spreadsheet might have saved it" {
   ]
 }
 
+const one_line_advice = "Check for stray quotes, and keep each cell on one line"
+
+fn line_break_in(file: Str, line: Int) -> Text {
+  "{file}: a cell has a line break, on line {line}. {one_line_advice}"
+}
+
 const three_decimals = "the amount has three digits after its point, so write it as in 1200.00"
 
 test "a payment that can't be read or placed is never skipped" {
@@ -71,8 +77,9 @@ test "a payment can't be lost in the row or the column before it" {
     ("unit,date,amount,memo\rA-1,2027-01-01,5,x\r", "a CR isn't followed by an LF, on line 1"),
     (
       "unit,date,amount,memo\nA-1,2027-01-01,5,\"x\nA-1,2027-01-02,5,x",
-      "a quote isn't closed, on line 2",
+      "a cell has a line break, on line 2",
     ),
+    ("unit,date,amount,memo\nA-1,2027-01-01,5,\"x", "a quote isn't closed, on line 2"),
     ("unit,date,amount,Amount\nA-1,2027-01-01,0,5", "two columns have the same name, on line 1"),
     ("unit,date,amount\n,2027-01-01,5", "unit \"\" isn't in units.csv, on line 2"),
   )
@@ -87,12 +94,10 @@ test "two payments that look alike both count, even after a blank row" {
 
 test "a payment or a notice can't be lost between two ditto marks" {
   payments = "unit,date,amount,memo\nB-2,2027-01-02,5,\"\nB-2,2027-01-05,440,\"\n"
-  expect problem(Files { ..sample(), payments })
-    == "payments.csv: a pair of quotes seems to hide another row in a cell, on line 2"
+  expect problem(Files { ..sample(), payments }) == line_break_in("payments.csv", 2)
 
   notices = "unit,via,date,notice\nA-1,\",2027-01-02,Late notice\nB-2,\",2027-01-05,Late notice\n"
-  expect problem(Files { ..sample(), notices })
-    == "notices.csv: a pair of quotes seems to hide another row in a cell, on line 2"
+  expect problem(Files { ..sample(), notices }) == line_break_in("notices.csv", 2)
 }
 
 test "a payment can't be lost in a header that has no line break after it" {
@@ -109,8 +114,8 @@ table Memo | cell: Str                               | is_slip: Bool {
   blank    | ""                                      | false
   word     | "cash"                                  | false
   listed   | "\"check 7, A-1, 2027-01-03, cleared\"" | false
-  call_log | "\"2027-01-02, called\n2027-01-03, called, out\"" | false
-  address  | "\"Ann Lee\nA-1\n5 Elm St, Apt 2, Northland\"" | false
+  call_log | "\"2027-01-02, called\n2027-01-03, called, out\"" | true
+  address  | "\"Ann Lee\nA-1\n5 Elm St, Apt 2, Northland\"" | true
   ditto    | "\""                                    | true
   opened   | "\"late"                                | true
   inches   | "box of 10\""                           | true
@@ -238,16 +243,7 @@ test "files are read exactly when every row is the present tenant's, and then no
 test "a tenant since can't be lost between two ditto marks" {
   // A-2 has no rows, so nothing else would show that it's gone.
   units = "unit,tenant,jurisdiction,tenant since\nA-1,,,\nB-2,\",north,2027-01-01\nA-2,\",north,\n"
-  expect problem(Files { ..sample(), units })
-    == "units.csv: a pair of quotes seems to hide another row in a cell, on line 3"
-}
-
-test "a memo whose line is too short to be part of a row hides no tenant since" {
-  units = each(
-    "unit,memo,tenant since,jurisdiction\nA-1,\"2027-01-02, called\nout\",2026-12-01,\nB-2,,,",
-    "tenant since,memo,unit,jurisdiction\n2026-12-01,\"called on\n2027-01-02\",A-1,\n,,B-2,",
-  )
-  expect parse(Files { ..sample(), units })[0].tenant_since == on("2026-12-01")
+  expect problem(Files { ..sample(), units }) == line_break_in("units.csv", 3)
 }
 
 fn only_units(units: Str) -> Files {
@@ -263,14 +259,13 @@ test "each unit that's read has the tenant since that was typed for it" (sheet: 
   }
 
   units = parse(only_units(text)) catch _ {
-    // A log's lines begin with dates, as rows do if that column comes first.
     expect sheet.memos.any(memo => memo.is_slip)
-      or (sheet.memos.has(:call_log) and text.trim().starts_with("tenant since"))
     return
   }
 
-  for unit in units {
-    expect [0, 1, 2].any(at => unit.name == "U{at}" and unit.tenant_since == on(near_days[at]))
+  expect units.size == 3
+  for at, unit in units {
+    expect unit.name == "U{at}" and unit.tenant_since == on(near_days[at])
   }
 }
 
@@ -369,7 +364,7 @@ test "any text is the reason for a hold, without the spaces around it" {
 }
 
 test "a blank cell is no hold, and nor is one under another name" {
-  expect holds_with(each("", "  ", "\t", "\u{a0}", "\"\"", "\" \r\n\"")) == [none, none]
+  expect holds_with(each("", "  ", "\t", "\u{a0}", "\"\"")) == [none, none]
 
   units = "unit,jurisdiction,{each("on hold", "holds")}\nA-1,north,dispute\nB-2,north,\n"
   expect parse(Files { ..sample(), units })[0].hold is none
@@ -382,14 +377,7 @@ test "a hold can't be lost or moved between two ditto marks" {
     "unit,tenant,jurisdiction,hold\nA-1,,,\nB-2,\",north,\nA-2,\",north,dispute\n",
     "hold,jurisdiction,tenant,unit\n,,,A-1\n,north,\",A-2\ndispute,north,\",B-2\n",
   )
-  expect problem(Files { ..sample(), units })
-    == "units.csv: a pair of quotes seems to hide another row in a cell, on line 3"
-}
-
-test "an address with as many commas as a row hides no hold" {
-  address = "\"5 Elm St, Apt 2\nSpringfield, IL, 62704\""
-  units = "unit,jurisdiction,address,hold\nA-1,north,{address},\nB-2,north,{address},dispute\n"
-  expect parse(Files { ..sample(), units }).map(unit => unit.hold) == [none, "dispute"]
+  expect problem(Files { ..sample(), units }) == line_break_in("units.csv", 3)
 }
 
 test "each unit that's read has the hold that was typed for it" (sheet: Sheet, is_held: [Bool; 3]) {
@@ -407,6 +395,7 @@ test "each unit that's read has the hold that was typed for it" (sheet: Sheet, i
     return
   }
 
+  expect units.size == 3
   for unit in units { expect typed.get(unit.name) == (unit.hold else "") }
 }
 
@@ -467,8 +456,6 @@ test "wherever there are ditto marks, each line is read as its own row, or the r
   }
 }
 
-const one_line_advice = "Check for stray quotes, and keep each cell on one line"
-
 // Returns the line of the first row that has a line break in a cell, as any CSV reader sees it.
 fn first_row_of_several_lines(text: Str) -> Int? {
   var reader = csv.reader(text, ',')
@@ -495,10 +482,42 @@ test "a list is refused for a line break exactly when a cell or a column's name 
     }
 
     if broken is some(line) {
-      expect (text, found)
-        == (text, "{listing.name}.csv: a cell has a line break, on line {line}. {one_line_advice}")
+      expect (text, found) == (text, line_break_in("{listing.name}.csv", line))
     } else {
       expect not found.contains(one_line_advice)
     }
   }
+}
+
+test "a memo, an address or a hold of several lines is refused, even if it's blank" {
+  address = "\"5 Elm St, Apt 2\nSpringfield, IL, 62704\""
+  units = each(
+    "unit,memo,tenant since,jurisdiction\nA-1,\"2027-01-02, called\nout\",2026-12-01,\nB-2,,,",
+    "tenant since,memo,unit,jurisdiction\n2026-12-01,\"called on\n2027-01-02\",A-1,\n,,B-2,",
+    "unit,jurisdiction,address,hold\nA-1,north,{address},\nB-2,north,{address},dispute\n",
+    "unit,jurisdiction,hold\nA-1,north,\"Chapter 7\rCase 26-1234\"\nB-2,north,\n",
+    "unit,hold,jurisdiction\n{each("A-1", "")},\" \r\n\",\nB-2,,north\n",
+  )
+  expect problem(Files { ..sample(), units }) == line_break_in("units.csv", 2)
+}
+
+test "a line break is what's reported, whatever else is wrong with its row" {
+  row = each(
+    "C-3,2027-1-5,-5,\"a\nb\"",
+    "A-1,\"a\nb\"",
+    "A-1,2027-01-05,5,x,y,\"a\nb\"",
+    "A-1,2027-01-05,5,\"a\nA-1,2027-01-06,5,\"b",
+    "A-1,2027-01-05,5\",\"a\nb\"",
+    "A-1,2027-01-05,\"5\"0,\"a\nb\"",
+    "A-1,2027-01-05,5,\"a \"\"b\"\"\n",
+  )
+  expect problem(Files { ..sample(), payments: "unit,date,amount,memo\n\n{row}" })
+    == line_break_in("payments.csv", 3)
+  expect problem(Files { ..sample(), payments: "unit,unit,\"a\nb\"\n" })
+    == line_break_in("payments.csv", 1)
+}
+
+test "a CR outside quotes gets the same advice" {
+  expect problem(payment_of(each("5,a\rb", "5\r,", "5,\"a\"\r\r")))
+    == "payments.csv: a CR isn't followed by an LF, on line 2. {one_line_advice}"
 }
