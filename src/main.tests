@@ -1177,3 +1177,24 @@ test "a cell or a column's name of several lines stops every command" with scena
     }
   })
 }
+
+test "a holiday that's lost in a comment stops the unit" with scenarios {
+  with_debt(() => {
+    write_file(
+      "site/rules/north.txt",
+      plan_north.replace("11-26, 12-25", "01-01 # New Year, 11-26, 12-25 # Christmas"),
+    )
+    expect run_command("approve site --on 2027-01-06 --unit A-1 --auction 2027-01-12")
+      == CommandResult {
+        exit_code: 1,
+        stdout: """
+          Standing on 2027-01-06
+
+          Unit A-1: STOPPED, for lack of rules
+            Balance 240.00
+            rules/north.txt:7: a holiday seems to be in the comment
+
+          """,
+      }
+  })
+}
