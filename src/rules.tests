@@ -124,3 +124,24 @@ test "a comment may have any character that isn't a control or a line break, and
     expect (code, problems("# Act{char}s. 7\n{complete}").is_empty()) == (code, is_text)
   }
 }
+
+const holiday_in_comment = "a holiday seems to be in the comment"
+
+test "whichever holidays are named, each one is read, or the line is wrong" (is_named: [Bool; 4]) {
+  days = ["01-01", "05-28", "11-22", "12-25"]
+  name = each("# Feast", "#", "# Feast, observed", "# Code 10-12")
+  comma = each(",", ", ", " ,  ", ",\t")
+  var items = List<Text>()
+  for at, day in days {
+    items.push(if is_named[at] { "{day} {name}" } else { day })
+  }
+
+  text = "{complete}\nholidays 2029: {items.join(comma)}"
+  rules = parse(text) catch e {
+    expect is_named[..3].has(true)
+    expect e.problems == [Problem { line: 11, message: holiday_in_comment }]
+    return
+  }
+
+  for day in days { expect rules.calendar.holidays.has(on("2029-{day}")) }
+}
