@@ -79,6 +79,8 @@ The rest:
 - A rules file with a line that's wrong, unknown or repeated isn't used at all. An odd line break
   or any other control character but a tab is wrong inside a line, even in a comment, since it could
   hide the next rule.
+- The spaces between a comma and a holiday in a comment may be of any kind, or tabs. What looks like
+  a day needn't be a real one, and anything may follow it. This goes for `holidays: none` too.
 - In `schedule`, a unit that doesn't qualify yet gets the date on which it will, but no notices or
   auction date. `plan` plans it from that date, with every notice still to send.
 - An option that's given twice is refused, so `--unit` names just one unit.

@@ -144,7 +144,8 @@ fn Draft.add_line(edit self, source: Source) {
     fail BadLine { message: line_ending }
   }
 
-  rule = unicode.trim(source.text.cut('#').0)
+  (written, comment) = source.text.cut('#')
+  rule = unicode.trim(written)
   if rule.is_empty() { return }
 
   (name, some(value)) = rule.cut(':') else fail BadLine { message: "expected RULE: VALUE" }
@@ -154,6 +155,9 @@ fn Draft.add_line(edit self, source: Source) {
     ["partial", "payment"] => set_once(edit @partial_payment, parse_policy(plain(value)), source)
     ["closed", "weekdays"] => set_once(edit @closed_weekdays, parse_weekdays(plain(value)), source)
     ["notice", number] => @add_notice(number, value, source)
+    ["holidays", ..] if seems_to_list_a_day(comment else "") => {
+      fail BadLine { message: "a holiday seems to be in the comment" }
+    }
     ["holidays", year] => @add_holidays(year, plain(value), source)
     ["holidays"] => {
       if plain(value) != "none" { fail BadLine { message: holidays_layout } }
@@ -162,6 +166,14 @@ fn Draft.add_line(edit self, source: Source) {
     }
     else => fail BadLine { message: "there's no rule called \"{name.trim()}\"" }
   }
+}
+
+// Naming a holiday in the middle of its line makes a comment of those that follow it.
+fn seems_to_list_a_day(comment: Str) -> Bool {
+  after_comma = comment.cut(',').1 else return false
+  after_comma.split(',').any(item => {
+    unicode.trim(item).bytes is ['0'..='9', '0'..='9', '-', '0'..='9', '0'..='9', ..]
+  })
 }
 
 const given_twice = "an earlier line already gives this rule"

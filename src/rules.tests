@@ -145,3 +145,25 @@ test "whichever holidays are named, each one is read, or the line is wrong" (is_
 
   for day in days { expect rules.calendar.holidays.has(on("2029-{day}")) }
 }
+
+test "a holidays line is wrong if a comma in its comment is followed by what looks like a day" {
+  rule = each("holidays 2029: 01-01", "HOLIDAYS 2029: none", "holidays: none")
+  space = each("", "   ", "\t", "\u{a0}")
+  day = each("12-25", "99-99", "12-25-2029", "10-123 of the Code", "12-25, Christmas")
+  expect problems("{rule} # Act, s. 1,{space}{day}")
+    == [Problem { line: 1, message: holiday_in_comment }]
+}
+
+test "any other comment is left alone" {
+  comment = each(
+    "Code 10-12, Thanksgiving and Christmas",
+    "12-25",
+    "New Year; 12-25",
+    "Act, s. 10-12",
+    "Act, {each("", "1-25", "12-2", "123-45", "12/25", "12 - 25", "2026-12-25")}",
+  )
+  expect parse(complete.replace("12-25", "12-25 # {comment}")).calendar == parse(complete).calendar
+
+  expect problems("# holidays 2026: 11-26, 12-25\n{complete}").is_empty()
+  expect problems(complete.replace(each("Act s. 3", "and then"), "Code 9, 10-12")).is_empty()
+}
