@@ -1198,3 +1198,18 @@ test "a holiday that's lost in a comment stops the unit" with scenarios {
       }
   })
 }
+
+test "a column that's nearly named right stops every command" with scenarios {
+  (name, cell, meant) = each(
+    (each("on hold", "holds", "hold\u{a0}"), "bankruptcy stay", "hold"),
+    (each("tenant_since", "Tenant_Since"), "2027-01-01", "tenant since"),
+  )
+  with_debt(() => {
+    write_file("site/units.csv", "unit,jurisdiction,{name}\nA-1,north,{cell}\n")
+    for command in every_command {
+      expect run_command(command) == bad_record(
+        "units.csv: the column \"{name}\" seems to mean \"{meant}\", so spell it just so"
+      )
+    }
+  })
+}
