@@ -521,3 +521,35 @@ test "a CR outside quotes gets the same advice" {
   expect problem(payment_of(each("5,a\rb", "5\r,", "5,\"a\"\r\r")))
     == "payments.csv: a CR isn't followed by an LF, on line 2. {one_line_advice}"
 }
+
+// What might be typed before, between or after the words of a column's name.
+const name_gaps: [Str] = [" ", "  ", "_", "-", ".", "?", "2", "\t", "\u{a0}", "\u{200b}", "é"]
+
+test "however its words are set in a column's name, a hold or a tenant since is read or refused" {
+  (words, meant) = each(
+    (each("hold", "Holds", "ON|HOLD", "hold|reason"), "hold"),
+    (each("tenant|since", "Since|TENANT", "new|Tenant|here|Since"), "tenant since"),
+  )
+  for gap in name_gaps {
+    for before in [""] + name_gaps {
+      for after in [""] + name_gaps {
+        name = "{before}{words.replace("|", gap)}{after}"
+        unit = parse(only_units("unit,{name},jurisdiction\nA-1,2027-01-01,north\n"))[0] catch e {
+          expect name.trim().lower_ascii() != meant
+          expect e == BadRecord {
+            file: "units.csv",
+            message: "the column \"{name.trim()}\" seems to mean \"{meant}\", so spell it just so",
+          }
+
+          continue
+        }
+
+        expect if meant == "hold" {
+          unit.hold == "2027-01-01"
+        } else {
+          unit.tenant_since == on("2027-01-01")
+        }
+      }
+    }
+  }
+}
