@@ -1213,3 +1213,30 @@ test "a column that's nearly named right stops every command" with scenarios {
     }
   })
 }
+
+test "quotes within a line, other columns and other comments change no answer" with scenarios {
+  holidays = "11-26, 12-25  # Code 10-12, Thanksgiving and Christmas"
+  with_debt(() => {
+    write_file(
+      "site/units.csv",
+      "unit,tenant,household,customer since,jurisdiction\r\n"
+        + "A-1,\"Lee, Ann\",2,2027-01-01,\"north\"\r\n",
+    )
+    write_file(
+      "site/payments.csv",
+      "unit,date,amount,memo\nA-1,2026-12-10,40.00,\"A-1, 2026-12-10, said \"\"more soon\"\"\"\n",
+    )
+    write_file("site/rules/north.txt", plan_north.replace("11-26, 12-25", holidays))
+    expect run_command(approve_debt) == CommandResult {
+      stdout: """
+        Standing on 2027-01-06
+
+        Unit A-1: ON THE SCHEDULE
+        {notified_lines.replace("11-26, 12-25", holidays)}
+
+        APPROVED: auction on 2027-01-13, unless a payment comes in first
+
+        """,
+    }
+  })
+}

@@ -40,7 +40,7 @@ AmountRow is csv.Csv
 AmountCell is csv.Csv
 NoticeRow is csv.Csv
 
-const optional_columns: [Str] = ["tenant since", "hold"]
+const optional_columns: [Str] = ["hold", "tenant since"]
 
 type BadRow { message: Text }
 
@@ -170,6 +170,7 @@ fn each_row<Row: csv.Csv + Owned>(
     check_one_line_per_row(file, text)
 
     var reader = csv.named_reader(text, ',')
+    typed_names = reader.names
     reader.rename_columns(name => name.trim().lower_ascii())
 
     // Without this, a file with one row and no header would pass as having no rows.
@@ -178,6 +179,14 @@ fn each_row<Row: csv.Csv + Owned>(
       fail BadRecord {
         file,
         message: "the first line has to name the columns {columns.join(", ")}",
+      }
+    }
+
+    if columns.has("jurisdiction")
+        and misnamed_column(typed_names, reader.names) is some((typed, meant)) {
+      fail BadRecord {
+        file,
+        message: "the column \"{typed}\" seems to mean \"{meant}\", so spell it just so",
       }
     }
 
@@ -208,6 +217,27 @@ fn each_row<Row: csv.Csv + Owned>(
       csv.RecordError(bad) => BadRecord { file, message: "{bad}" }
     }
   }
+}
+
+// If an optional column is missing, and another is nearly named so, returns that one's name as it
+// was typed, and the right spelling.
+fn misnamed_column(typed_names: [Text], names: [Text]) -> (Text, Text)? {
+  for meant in optional_columns.filter(column => not names.has(column)) {
+    if typed_names.first_where(name => seems_to_mean(name, meant)) is some(typed) {
+      return (typed.trim(), meant)
+    }
+  }
+
+  none
+}
+
+fn seems_to_mean(name: Str, column: Str) -> Bool {
+  if column == "hold" { return has_word(name, "hold") or has_word(name, "holds") }
+  column.words().all(word => has_word(name, word))
+}
+
+fn has_word(name: Str, word: Str) -> Bool {
+  name.bytes.split_where(byte => not byte.is_letter()).any(run => run.equals_no_case_ascii(word))
 }
 
 // Where a byte leaves its cell. After a closing quote, another one makes the pair that stands for

@@ -363,11 +363,8 @@ test "any text is the reason for a hold, without the spaces around it" {
   expect holds_with("{space}{reason}{space}") == [Text(reason), none]
 }
 
-test "a blank cell is no hold, and nor is one under another name" {
+test "a blank cell is no hold" {
   expect holds_with(each("", "  ", "\t", "\u{a0}", "\"\"")) == [none, none]
-
-  units = "unit,jurisdiction,{each("on hold", "holds")}\nA-1,north,dispute\nB-2,north,\n"
-  expect parse(Files { ..sample(), units })[0].hold is none
 }
 
 test "a hold can't be lost or moved between two ditto marks" {
@@ -552,4 +549,28 @@ test "however its words are set in a column's name, a hold or a tenant since is 
       }
     }
   }
+}
+
+test "a column is ignored if it lacks the whole words, or the right one is there too" {
+  (right, other) = each(
+    ("memo", each("household", "holder", "OnHold", "held", "customer since", "tenants since")),
+    ("tenant", "since"),
+    (" Hold ", each("hold date", "holds", "hold\u{a0}")),
+    ("Tenant Since", "tenant_since"),
+  )
+  units = "unit,jurisdiction,{other},{right}\nA-1,north,2027-01-01,\n"
+  expect parse(only_units(units)) == [Unit { name: "A-1", jurisdiction: "north" }]
+}
+
+test "one optional column doesn't excuse the other, even with no rows" {
+  expect problem(only_units("unit,jurisdiction,tenant since,on hold"))
+    == "units.csv: the column \"on hold\" seems to mean \"hold\", so spell it just so"
+  expect problem(only_units("unit,jurisdiction,hold,tenant_since"))
+    == "units.csv: the column \"tenant_since\" seems to mean \"tenant since\", so spell it just so"
+}
+
+test "the other lists may have columns of such names" {
+  listing = each(Listing.charges, Listing.payments, Listing.notices)
+  text = "{listing.header},on hold,tenant_since\n{listing.first},x,y\n"
+  expect listing.row_count(parse(listing.with_text(text))) == 1
 }
