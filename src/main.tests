@@ -1240,3 +1240,39 @@ test "quotes within a line, other columns and other comments change no answer" w
     }
   })
 }
+
+test "a hold doesn't hide a stop in a plan" with scenarios {
+  with_rows(
+    [],
+    ["A-1,2026-10-01,240.00", "A-2,2026-11-01,120.00"],
+    [],
+    ["A-1,2026-11-02,Preliminary notice", "A-1,2026-12-18,Notice of sale"],
+    () => {
+      write_file(
+        "site/units.csv",
+        "unit,jurisdiction,hold,hold date\n"
+          + "A-2,north,bankruptcy stay,2026-12-20\nA-1,north,dispute,2027-01-04\n",
+      )
+      write_file("site/rules/north.txt", "{plan_north}\nholidays 2029: 01-01\n")
+      expect run_command("plan site --on 2027-01-06 --auction 2029-01-10") == CommandResult {
+        exit_code: 1,
+        stdout: """
+          Plan on 2027-01-06 for an auction on 2029-01-10
+
+          Unit A-1: NOT THAT DAY
+            On hold: dispute
+            Balance 240.00
+            The unit is on hold
+
+          Unit A-2: STOPPED, for lack of rules
+            On hold: bankruptcy stay
+            Balance 120.00
+            rules/north.txt: no rule for "holidays 2028"
+
+          0 ready, 0 needing notices, 1 not that day, 1 stopped, 0 left out
+
+          """,
+      }
+    },
+  )
+}
