@@ -317,6 +317,32 @@ proof fn meets_last_day(
   more_time_is_enough(rules.calendar, rules.notices[sent_count + at].wait)
 }
 
+// A hold keeps a unit out of the sale, and changes no other answer and no stop.
+pub proof fn hold_changes_only_a_sale(
+  unit: Unit,
+  reason: Text,
+  rules: Rules,
+  today: Day,
+  auction: Day,
+) {
+  require unit.hold is none
+
+  spec held = Unit { ..unit, hold: reason }
+
+  claim if outlook(unit, rules, today, auction) returns found {
+    outlook(held, rules, today, auction) returns other
+      and other == if found is :ready | :needs_notices(_) { :not_that_day(:on_hold) } else { found }
+  }
+
+  claim if outlook(unit, rules, today, auction) fails CalendarGap(gap) {
+    outlook(held, rules, today, auction) fails CalendarGap(other) and other == gap
+  }
+
+  claim if outlook(unit, rules, today, auction) fails UnknownNotice(unknown) {
+    outlook(held, rules, today, auction) fails UnknownNotice(other) and other == unknown
+  }
+}
+
 // The rest of this file compares a plan with what `approve` decides.
 
 pub proof fn ready_means_approved(unit: Unit, rules: Rules, today: Day, auction: Day) {

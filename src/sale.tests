@@ -79,3 +79,28 @@ test "a unit on hold is neither ready nor given last days, and any other answer 
   expect outlook_on(unit, "2027-01-21", "2027-06-05") == :not_that_day(:closed_day)
   expect outlook_on(unit, "2027-01-21", "2028-01-04") fails :unlisted_year(2028)
 }
+
+// The answer, or else the stop, as text.
+fn answer_or_stop(unit: Unit, rules: Rules, today: Day, auction: Day) -> Text {
+  found = outlook(unit, rules, today, auction) catch e { return "stopped: {e}" }
+  if found is :needs_notices(_) { "needs notices" } else { "{found}" }
+}
+
+test "whichever years are listed, a hold changes only ready and needs notices" {
+  var rules = sample_rules()
+  rules.calendar.listed_years = Set.of([2027, 2028, 2029].filter(_ => each(true, false)))
+  for sent_count in 0..=2 {
+    unit = Unit { ..notified_unit(), notices: notified_unit().notices[..sent_count] }
+    for today in ["2026-12-31", "2027-01-05", "2027-01-21", "2027-12-20"].map(day => on(day)) {
+      for auction in on("2027-01-20")..on("2029-03-01") by 11 {
+        cleared = answer_or_stop(unit, rules, today, auction)
+        expect answer_or_stop(Unit { ..unit, hold: "dispute" }, rules, today, auction)
+          == if cleared is "ready" | "needs notices" {
+            "{Outlook.not_that_day(:on_hold)}"
+          } else {
+            cleared
+          }
+      }
+    }
+  }
+}
