@@ -1,11 +1,7 @@
 # Notes
 
 ## Open questions
-- What should `plan` say of a unit on hold? The ticket gives only the "On hold" line, but rules 10
-  and 11 rule out `READY` and last days, since `approve` refuses the unit. So one that would get
-  either is `NOT THAT DAY`, with "The unit is on hold". Any other answer stays as it is without the
-  hold. The catch is that `plan` doesn't show which notices would keep the sale day within reach, in
-  case the hold is cleared in time.
+None.
 
 ## What must always hold
 1. No auction date is offered or approved before every required wait has run out.
@@ -32,6 +28,7 @@
 14. A hold changes nothing for any other unit, and once it's cleared, every answer is as if it had
     never been there.
 15. No quote ever joins two lines into one row: each line is read as its own row, or the run stops.
+16. In `plan`, a hold changes `READY` and `NEEDS NOTICES`, and no other answer.
 
 ## Other rules that a user would notice
 The owner has settled these:
@@ -52,6 +49,7 @@ The owner has settled these:
   still be approved.
 - An old debt may need old years' holidays. With `continues` and `overdue for` in business days, an
   unbroken debt from 2019 needs `holidays 2019`. A year is needed even for a closed weekday.
+- A hold turns `READY` and `NEEDS NOTICES` into `NOT THAT DAY`, with no last days.
 
 The rest:
 - The names of units and notices match whatever their case. A jurisdiction is a file's name.
@@ -96,4 +94,4 @@ The rest:
 - `plan` needs the years that `schedule` does. Then it tries its reasons in order, and needs a year
   only when it gets to it: none for a later record, then those of the earliest auction (even for a
   unit that doesn't qualify yet), then the sale day's, then those of each day that's tried for a
-  last day, and of the wait from that day.
+  last day, and of the wait from that day. A unit on hold needs the same years.

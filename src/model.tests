@@ -514,7 +514,6 @@ fn Unit.planned(self, today: Int, auction: Int) -> Planned {
   // There are only two years, so the last days are in this one or in that of a day that's checked.
   @need_holidays([auction])
   if not @law.is_open(auction) { return @not_that_day("That isn't a business day", today) }
-  if @is_on_hold() { return @not_that_day("The unit is on hold", today) }
 
   var lines = "", next = auction
   for number, wait in reverse @law.waits() {
@@ -525,6 +524,7 @@ fn Unit.planned(self, today: Int, auction: Int) -> Planned {
     lines = "  N{number}: send {lead} {date(next)}\n{@quote(["notice {number + 1}"], [])}{lines}"
   }
 
+  if @is_on_hold() { return @not_that_day("The unit is on hold", today) }
   if lines.is_empty() {
     return Planned { group: :ready, text: @heading("READY", today) }
   }

@@ -150,12 +150,18 @@ pub fn outlook(unit: Unit, rules: Rules, today: Day, auction: Day) -> Outlook {
   proof none_is_sooner(unit, rules, today, standing, schedule)
   if auction < schedule.auction { return :not_that_day(:before_earliest(schedule.auction)) }
   if not rules.calendar.is_open(auction) { return :not_that_day(:closed_day) }
-  if unit.hold is not none { return :not_that_day(:on_hold) }
 
-  sent_count = schedule.steps.find_where(step => not step.is_done()) else return :ready
+  sent_count =
+    schedule.steps.find_where(step => not step.is_done()) else return unless_held(unit, :ready)
   last_days = count_back(rules, sent_count, auction)
   proof last_days_are_exact(unit, rules, today, schedule, last_days, auction)
-  :needs_notices(Deadlines { first_day: schedule.steps[sent_count].day, last_days })
+  deadlines = Deadlines { first_day: schedule.steps[sent_count].day, last_days }
+  unless_held(unit, :needs_notices(deadlines))
+}
+
+// The hold is looked at last, so that it can't hide a stop.
+fn unless_held(unit: Unit, take offer: Outlook) -> Outlook {
+  if unit.hold is none { offer } else { :not_that_day(:on_hold) }
 }
 
 // Returns the last day of each notice after the first `sent_count`.
