@@ -1,558 +1,31 @@
-// These tests run the real main on a simulated machine, which holds a copy of example/.
+// These tests run the real main on a simulated machine, with a facility's folder at site/.
 import server/scenarios { CommandResult, read_file, run_command, start_command, write_file }
 import ./model { Case, ModelDay, date }
 
-const example_files = embed "../example/"
+// Each file is a path within the folder, and its text.
+fn write_site(files: [(Text, Text)]) {
+  for (path, text) in files { write_file("site/{path}", text) }
+}
+
+// Runs `scene` in a new folder. A test that tries many folders starts with no files, and calls
+// `write_site` for each.
+fn with_site(files: [(Text, Text)], scene: fn()) {
+  scenarios.run(main, autostart: false, () => {
+    write_site(files)
+    scene()
+  })
+}
+
+const example_records = embed "../example/"
 const example_rules = embed "../example/rules/"
 const example_output: [u8] = embed "../test/example.out"
 
-fn with_example(scene: fn()) {
-  scenarios.run(main, autostart: false, () => {
-    for (name, bytes) in example_files { write_file("example/{name}", bytes) }
-    for (name, bytes) in example_rules { write_file("example/rules/{name}", bytes) }
-    scene()
-  })
-}
-
-fn schedule_of(unit: Str, today: Str = "2027-01-06") -> CommandResult {
-  run_command("schedule example --on {today} --unit {unit}")
-}
-
-fn last_line(result: CommandResult) -> (Int, Text) {
-  (result.exit_code, result.stdout.lines().last() else "")
-}
-
-test "every unit is reported, though one has no rules" with scenarios {
-  with_example(() => {
-    expect run_command("schedule example --on 2027-01-06")
-      == CommandResult { exit_code: 1, stdout: example_output.utf8_lossy() }
-  })
-}
-
-test "one unit can be asked for" with scenarios {
-  with_example(() => {
-    expect schedule_of("b-202") == CommandResult {
-      stdout: """
-        Standing on 2027-01-06
-
-        Unit B-202: paid up
-          Balance 0.00, last paid on 2026-12-03
-              rules/southport.txt:2: minimum owed: 50.00  # Code 12.1
-
-        """,
-    }
-  })
-}
-
-test "each way of lacking rules stops the unit, and says what's lacking" with scenarios {
-  with_example(() => {
-    expect last_line(schedule_of("A-101", "2028-01-06"))
-      == (1, "  rules/northland.txt: no rule for \"holidays 2028\"")
-    expect last_line(schedule_of("B-201", "9999-12-30"))
-      == (1, "  rules/southport.txt: the schedule would go past the year 9999")
-
-    write_file("example/notices.csv", "unit,date,notice\nA-101,2026-12-01,Reminder")
-    expect last_line(schedule_of("A-101"))
-      == (1, "  rules/northland.txt: no rule for \"Reminder\", sent on 2026-12-01")
-
-    write_file("example/rules/eastvale.txt", "minimum owed: 5")
-    expect last_line(schedule_of("C-301")) == (1, "  rules/eastvale.txt: no rule for \"holidays\"")
-    write_file("example/rules/eastvale.txt", "\nminimum owed")
-    expect last_line(schedule_of("C-301")) == (1, "  rules/eastvale.txt:2: expected RULE: VALUE")
-    write_file("example/rules/eastvale.txt", concat(["# Act ", [0xa7], " 3"]))
-    expect last_line(schedule_of("C-301")) == (1, "  rules/eastvale.txt: it isn't UTF-8 text")
-  })
-}
-
-test "a jurisdiction can't be blank, or name a file outside rules/" with scenarios {
-  with_example(() => {
-    units = "unit,jurisdiction\nA-101,\nA-102,../rules/northland\nB-201,\nB-202,\nB-203,\nC-301,"
-    write_file("example/units.csv", units)
-    expect last_line(schedule_of("A-101")) == (1, "  units.csv gives this unit no jurisdiction")
-    expect schedule_of("A-102").stdout.contains("Unit A-102: STOPPED")
-  })
-}
-
-test "bad records or arguments print no dates at all" with scenarios {
-  with_example(() => {
-    expect schedule_of("Z-9")
-      == CommandResult { exit_code: 2, stderr: "liens: unit \"Z-9\" isn't in units.csv\n" }
-    expect run_command("schedule other --on 2027-01-06") == CommandResult {
-      exit_code: 2,
-      stderr: "liens: \"other/units.csv\": no such file or folder\n",
-    }
-
-    expect run_command("schedule example").exit_code == 2
-    expect schedule_of("A-101", "2027-02-30").exit_code == 2
-
-    write_file("example/payments.csv", "unit,date,amount\nA101,2027-01-05,440.00")
-    expect schedule_of("A-101") == CommandResult {
-      exit_code: 2,
-      stderr: "liens: payments.csv: unit \"A101\" isn't in units.csv, on line 2\n",
-    }
-  })
-}
-
-test "no command goes on without one of the four files" with scenarios {
-  lost = each("units.csv", "charges.csv", "payments.csv", "notices.csv")
-  command = each("schedule f", "approve f --auction 2027-01-13", "plan f --auction 2027-01-13")
-  scenarios.run(main, autostart: false, () => {
-    for (name, bytes) in example_files {
-      if name != lost { write_file("f/{name}", bytes) }
-    }
-
-    for (name, bytes) in example_rules { write_file("f/rules/{name}", bytes) }
-    expect run_command("{command} --on 2027-01-06 --unit A-101")
-      == CommandResult { exit_code: 2, stderr: "liens: \"f/{lost}\": no such file or folder\n" }
-  })
-}
-
-fn approval_of(unit: Str, auction: Str) -> (Int, Text) {
-  last_line(run_command("approve example --on 2027-01-06 --unit {unit} --auction {auction}"))
-}
-
-test "only an approved auction exits with 0" with scenarios {
-  with_example(() => {
-    expect approval_of("A-101", "2027-01-13")
-      == (0, "APPROVED: auction on 2027-01-13, unless a payment comes in first")
-    expect approval_of("A-101", "2027-01-12")
-      == (1, "NOT APPROVED: auction on 2027-01-12: the earliest date is 2027-01-13")
-    expect approval_of("A-101", "2027-01-17")
-      == (1, "      rules/northland.txt:7: closed weekdays: saturday, sunday  # s. 1")
-    expect approval_of("A-101", "2027-01-18")
-      == (1, "      rules/northland.txt:9: holidays 2027: 01-01, 01-18, 05-31, 11-25, 12-24")
-    expect approval_of("A-102", "2027-06-01")
-      == (1, "NOT APPROVED: auction on 2027-06-01: the unit isn't on the schedule")
-    expect approval_of("B-201", "2027-06-01")
-      == (1, "NOT APPROVED: auction on 2027-06-01: \"Default notice\" still has to be sent")
-    expect approval_of("C-301", "2027-06-01") == (1, "  rules/eastvale.txt: no such file or folder")
-
-    write_file("example/payments.csv", "unit,date,amount\nA-101,2027-01-08,480.00")
-    expect approval_of("A-101", "2027-01-13")
-      == (
-        1,
-        "NOT APPROVED: auction on 2027-01-13: a payment or notice is dated 2027-01-08, after "
-          + "2027-01-06. Ask again with --on 2027-01-08",
-      )
-  })
-}
-
-test "an option that's given twice is refused, so no answer is taken for another's" with scenarios {
-  (command, option) = each(
-    ("approve example --unit B-201 --unit A-101 --auction 2027-01-13", "--unit"),
-    ("approve example --unit A-101 --auction 2027-01-12 --auction 2027-01-13", "--auction"),
-    ("plan example --auction 2027-01-12 --auction 2027-01-13", "--auction"),
-    ("schedule example --unit C-301 --unit B-202", "--unit"),
-    ("schedule example --unit B-202 --on 2026-12-02", "--on"),
-  )
-  with_example(() => {
-    expect run_command("{command} --on 2027-01-06")
-      == CommandResult { exit_code: 2, stderr: "liens: {option} was given twice (see --help)\n" }
-  })
-}
-
-test "a reader that goes away ends the tool with 141" with scenarios {
-  with_example(() => {
-    process = start_command("schedule example --on 2027-01-06")
-    process.close_output()
-    expect process.wait_for_exit(1m) == 141
-  })
-}
-
-// A hold cuts most answers short, so only the tests that are about holds keep them.
-
-test "all that schedule and approve print matches a model" (drawn: Case, delay: ModelDay)
-    with scenarios {
-  set_time_limit(120s)
-  case = drawn.without_holds()
-  scenarios.run(main, autostart: false, () => {
-    for (name, text) in case.files() { write_file("f/{name}", text) }
-    for today in 0..=70 by 5 {
-      printed = run_command("schedule f --on {date(today)}")
-      expect (printed.exit_code, printed.stdout) == case.schedule(today)
-
-      auction = today + delay
-      for unit in case.units() {
-        verdict =
-          run_command("approve f --on {date(today)} --unit {unit.name} --auction {date(auction)}")
-        expect (verdict.exit_code, verdict.stdout) == unit.approve(today, auction)
-      }
-    }
-  })
-}
-
-test "all that plan prints matches a model" (drawn: Case, delay: ModelDay) with scenarios {
-  set_time_limit(120s)
-  scenarios.run(main, autostart: false, () => {
-    for today in 0..=70 by 7 {
-      // As they're drawn, most units have a later record, which leaves nothing to plan.
-      for case in [drawn.without_holds(), drawn.without_holds().as_of(today)] {
-        for (name, text) in case.files() { write_file("f/{name}", text) }
-        for auction in [today + delay - 1, today + delay + 10] {
-          printed = run_command("plan f --on {date(today)} --auction {date(auction)}")
-          expect (printed.exit_code, printed.stdout) == case.plan(today, auction)
-        }
-      }
-    }
-  })
-}
-
-test "with holds, all that each command prints matches a model" (drawn: Case, delay: ModelDay)
-    with scenarios {
-  set_time_limit(120s)
-  scenarios.run(main, autostart: false, () => {
-    for today in 14..=70 by 14 {
-      auction = today + delay
-      options = "--on {date(today)} --auction {date(auction)}"
-      for case in [drawn, drawn.as_of(today)] {
-        for (name, text) in case.files() { write_file("f/{name}", text) }
-        scheduled = run_command("schedule f --on {date(today)}")
-        expect (scheduled.exit_code, scheduled.stdout) == case.schedule(today)
-
-        planned = run_command("plan f {options}")
-        expect (planned.exit_code, planned.stdout) == case.plan(today, auction)
-
-        verdict = run_command("approve f {options} --unit U0")
-        expect (verdict.exit_code, verdict.stdout) == case.units()[0].approve(today, auction)
-      }
-    }
-  })
-}
-
-// The next four tests use the model only for its files and its closed days, so they don't share
-// its reading of the rules.
-
-// Returns what `schedule`, `approve` and `plan` say of one unit.
-fn answers(
-  case: Case,
-  unit: Str,
-  today: Int,
-  auction: Int,
-) -> (CommandResult, CommandResult, CommandResult) {
-  for (name, text) in case.files() { write_file("f/{name}", text) }
-  options = "--on {date(today)} --unit {unit}"
-  scheduled = run_command("schedule f {options}")
-  verdict = run_command("approve f {options} --auction {date(auction)}")
-  (scheduled, verdict, run_command("plan f {options} --auction {date(auction)}"))
-}
-
-test "a hold stops its unit's sale, and changes no schedule and no other unit" (
-  drawn: Case,
-  delay: ModelDay,
-) with scenarios {
-  set_time_limit(120s)
-  scenarios.run(main, autostart: false, () => {
-    for today in [20, 45, 70] {
-      case = drawn.as_of(today)
-      for unit in case.units() {
-        held = answers(case, unit.name, today, today + delay)
-        cleared = answers(case.without_holds(), unit.name, today, today + delay)
-        if not unit.is_on_hold() {
-          expect held == cleared
-          continue
-        }
-
-        (scheduled, verdict, planned) = held
-        expect scheduled.exit_code == cleared.0.exit_code
-        expect scheduled.stdout.lines().filter(line => not line.starts_with("  On hold: "))
-          == cleared.0.stdout.lines()
-        expect verdict.exit_code == 1 and not verdict.stdout.contains("\nAPPROVED")
-        expect planned.stdout.contains("\n0 ready, 0 needing notices")
-      }
-    }
-  })
-}
-
-// Returns the date that follows `lead` in the first line that has it.
-fn date_after(lead: Str, printed: Str) -> Text? { (try printed.cut_text(lead).1).first_bytes(10) }
-
-test "a manager who follows the schedule gets the auction that it offered, and none sooner" (
-  drawn: Case,
-) with scenarios {
-  set_time_limit(120s)
-  case = drawn.without_holds()
-  scenarios.run(main, autostart: false, () => {
-    for (name, text) in case.files() { write_file("f/{name}", text) }
-    write_file("f/notices.csv", "unit,date,notice\n")
-
-    // Every charge and payment is dated by day 30.
-    printed = run_command("schedule f --on {date(30)} --unit U0").stdout
-    auction = date_after("Earliest auction: ", printed) else return
-    for line in printed.lines() {
-      (name, some(rest)) = line.trim().cut_text(": SEND on ") else continue
-      expect run_command("approve f --on {rest[..10]} --unit U0 --auction {auction}").exit_code == 1
-
-      write_file("f/notices.csv", "{read_file("f/notices.csv") else ""}U0,{rest[..10]},{name}\n")
-      again = run_command("schedule f --on {rest[..10]} --unit U0").stdout
-      expect date_after("Earliest auction: ", again) == auction
-    }
-
-    for day in 30..90 {
-      verdict = run_command("approve f --on {date(day)} --unit U0 --auction {date(day)}")
-      expect (verdict.exit_code == 0) == (date(day) == auction)
-      if date(day) == auction { return }
-    }
-
-    expect false
-  })
-}
-
-// Returns the name and the last day of each notice in a plan.
-fn last_days_in(printed: Str) -> List<(Text, Text)> {
-  printed.lines()
-    .filter(line => line.contains(": send "))
-    .map(line => (Text(line.trim().cut(':').0), Text(line.last_bytes(10))))
-}
-
-// Whether U0's auction is approved on `today`, with these notices on file beside the `earlier`
-// ones.
-fn is_approved(earlier: Str, sent: [(Text, Text)], today: Str, auction: Str) -> Bool {
-  write_file("f/notices.csv", earlier + sent.map(((name, day)) => "U0,{day},{name}\n").join(""))
-  run_command("approve f --on {today} --unit U0 --auction {auction}").exit_code == 0
-}
-
-test "a manager who meets each last day gets the auction, and one who misses any doesn't" (
-  drawn: Case,
-  delay: ModelDay,
-) with scenarios {
-  set_time_limit(120s)
-  scenarios.run(main, autostart: false, () => {
-    for today in 0..=70 by 7 {
-      case = drawn.without_holds().as_of(today)
-      for (name, text) in case.files() { write_file("f/{name}", text) }
-      earlier = read_file("f/notices.csv") else panic("it was just written")
-      auction = date(today + delay + 5)
-      printed = run_command("plan f --on {date(today)} --unit U0 --auction {auction}").stdout
-      expect printed.contains("U0: READY") == is_approved(earlier, [], date(today), auction)
-
-      on_time = last_days_in(printed)
-      (_, final_day) = on_time.last() else continue
-      expect is_approved(earlier, on_time, final_day, auction)
-      expect is_approved(earlier, on_time, auction, auction)
-
-      // One notice slips by a business day, alone or with all those after it.
-      for first in 0..on_time.size {
-        var late = copy on_time
-        for at in first..late.size {
-          late[at].1 = case.units()[0].business_day_after(late[at].1)
-          expect not is_approved(earlier, late, auction, auction)
-        }
-      }
-    }
-  })
-}
-
-test "closed days that aren't quoted make no difference to a unit" (case: Case) with scenarios {
-  set_time_limit(120s)
-  scenarios.run(main, autostart: false, () => {
-    for today in 0..=70 by 7 {
-      for (name, text) in case.files() { write_file("f/{name}", text) }
-      printed = run_command("schedule f --on {date(today)} --unit U0")
-      if printed.exit_code != 0 { continue }
-
-      for file in ["rules/place0.txt", "rules/place1.txt"] {
-        var quoted_only = ""
-        for line in (read_file("f/{file}") else "").lines() {
-          is_closing = line.starts_with("closed") or line.starts_with("holidays")
-          is_kept = not is_closing or printed.stdout.contains(line)
-          quoted_only.add(if is_kept { "{line}\n" } else { "{line.cut(':').0}: none\n" })
-        }
-
-        write_file("f/{file}", quoted_only)
-      }
-
-      expect run_command("schedule f --on {date(today)} --unit U0") == printed
-    }
-  })
+fn example_files() -> List<(Text, Text)> {
+  example_records.map(((name, bytes)) => (Text(name), bytes.utf8_lossy()))
+    + example_rules.map(((name, bytes)) => ("rules/{name}", bytes.utf8_lossy()))
 }
 
 const north_rules = """
-  minimum owed: 100.00
-  overdue for: 30 days
-  partial payment: continues
-  notice 1: Preliminary notice, wait 14 days
-  notice 2: Notice of sale, wait 14 days
-  closed weekdays: saturday, sunday
-  holidays: none
-  """
-
-// Unless a test adds to these files, A-101 may be auctioned on 2027-01-13.
-fn with_site(scene: fn()) {
-  scenarios.run(main, autostart: false, () => {
-    write_file("site/rules/north.txt", north_rules)
-    write_file("site/units.csv", "unit,jurisdiction\nA-101,north\n")
-    write_file(
-      "site/charges.csv",
-      """
-        unit,date,amount
-        A-101,2026-10-01,120.00
-        A-101,2026-11-01,120.00
-        A-101,2026-12-01,120.00
-        A-101,2027-01-01,120.00
-
-        """,
-    )
-    write_file("site/payments.csv", "unit,date,amount\n")
-    write_file(
-      "site/notices.csv",
-      """
-        unit,date,notice
-        A-101,2026-11-02,Preliminary notice
-        A-101,2026-12-29,Notice of sale
-
-        """,
-    )
-    scene()
-  })
-}
-
-fn add_rows(file: Str, rows: Str) {
-  write_file("site/{file}", "{read_file("site/{file}") else panic("the site has that file")}{rows}")
-}
-
-const schedule_site = "schedule site --on 2027-01-06"
-const approve_site = "approve site --on 2027-01-06 --unit A-101 --auction 2027-01-13"
-
-// What `approve_site` prints. `not_counted` is the line about later records, if there is one.
-fn site_report(verdict: Str, not_counted: Str = "") -> Text {
-  """
-    Standing on 2027-01-06
-
-    Unit A-101: ON THE SCHEDULE
-      Balance 480.00
-    {not_counted}  Notices count from 2026-11-01: 100.00 or more unpaid since 2026-10-01
-          rules/north.txt:1: minimum owed: 100.00
-          rules/north.txt:2: overdue for: 30 days
-          rules/north.txt:3: partial payment: continues
-      Preliminary notice: sent on 2026-11-02, wait through 2026-11-16
-          rules/north.txt:4: notice 1: Preliminary notice, wait 14 days
-      Notice of sale: sent on 2026-12-29, wait through 2027-01-12
-          rules/north.txt:5: notice 2: Notice of sale, wait 14 days
-      Earliest auction: 2027-01-13
-          rules/north.txt:5: notice 2: Notice of sale, wait 14 days
-
-    {verdict}
-
-    """
-}
-
-fn bad_record(message: Str) -> CommandResult {
-  CommandResult { exit_code: 2, stderr: "liens: {message}\n" }
-}
-
-test "a former tenant's debt doesn't get the next tenant's goods auctioned" with scenarios {
-  with_site(() => {
-    write_file("site/units.csv", "unit,jurisdiction,tenant since\nA-101,north,2027-01-01\n")
-    expect run_command(each(approve_site, schedule_site)) == bad_record(
-      "charges.csv: the row is dated before its unit's \"tenant since\", 2027-01-01, on line 2"
-    )
-  })
-}
-
-test "even a former tenant's row of 0.00 stops the run" with scenarios {
-  with_site(() => {
-    write_file("site/units.csv", "unit,jurisdiction,tenant since\nA-101,north,2026-10-01\n")
-    add_rows("payments.csv", "A-101,2026-09-30,0.00\n")
-    expect run_command(schedule_site) == bad_record(
-      "payments.csv: the row is dated before its unit's \"tenant since\", 2026-10-01, on line 2"
-    )
-  })
-}
-
-test "a first day's row, a later charge, a 0.00 and another unit block nothing" with scenarios {
-  with_site(() => {
-    write_file(
-      "site/units.csv",
-      "unit,jurisdiction,tenant since\nA-101,north,2026-10-01\nA-102,north,\n",
-    )
-    add_rows("charges.csv", "A-101,2027-02-01,120.00\nA-102,2019-03-01,50.00\n")
-    add_rows("payments.csv", "A-101,2027-02-01,0.00\nA-102,2027-02-01,50.00\n")
-    expect run_command(approve_site) == CommandResult {
-      stdout: site_report("APPROVED: auction on 2027-01-13, unless a payment comes in first"),
-    }
-  })
-}
-
-test "a payment with the wrong year stops the auction" with scenarios {
-  with_example(() => {
-    payments = "unit,date,amount\nA-101,2026-12-10,40.00\nA-101,2027-12-28,440.00\n"
-    write_file("example/payments.csv", payments)
-    expect approval_of("A-101", "2027-01-13")
-      == (
-        1,
-        "NOT APPROVED: auction on 2027-01-13: a payment or notice is dated 2027-12-28, after the "
-          + "auction. Check its date",
-      )
-  })
-}
-
-const two_not_counted = "  Not counted: 2 payments or notices dated after 2027-01-06\n"
-
-test "the latest record after the auction is the one that's named" with scenarios {
-  with_site(() => {
-    add_rows("payments.csv", "A-101,2027-12-28,480.00\n")
-    add_rows("notices.csv", "A-101,2027-01-14,Notice of sale\n")
-    verdict = "NOT APPROVED: auction on 2027-01-13: a payment or notice is dated 2027-12-28, after "
-      + "the auction. Check its date"
-    expect run_command(approve_site)
-      == CommandResult { exit_code: 1, stdout: site_report(verdict, two_not_counted) }
-  })
-}
-
-test "a record up to the day of the auction is named before one after it" with scenarios {
-  with_site(() => {
-    add_rows("payments.csv", "A-101,2027-12-28,470.00\nA-101,2027-01-13,10.00\n")
-    verdict = "NOT APPROVED: auction on 2027-01-13: a payment or notice is dated 2027-01-13, after "
-      + "2027-01-06. Ask again with --on 2027-01-13"
-    expect run_command(approve_site)
-      == CommandResult { exit_code: 1, stdout: site_report(verdict, two_not_counted) }
-  })
-}
-
-test "a payment of twelve hundred isn't read as one" with scenarios {
-  (payments, problem) = each(
-    ("unit,date,amount,memo\nA-101,2027-01-05,1,200.00\n", "seems to go on in the next column"),
-    ("unit,date,amount\nA-101,2027-01-05,1.200\n", "has three digits after its point"),
-  )
-  with_site(() => {
-    write_file("site/payments.csv", payments)
-    expect run_command(each(approve_site, schedule_site))
-      == bad_record("payments.csv: the amount {problem}, so write it as in 1200.00, on line 2")
-  })
-}
-
-test "other amounts are read, even before a cheque's number or a unit's" with scenarios {
-  with_site(() => {
-    write_file("site/units.csv", "unit,jurisdiction\n101,north\n")
-    write_file(
-      "site/charges.csv",
-      "date,amount,unit\n2026-10-01,120,101\n2026-11-01,120.0000,101\n2026-12-01,120.5,101\n",
-    )
-    write_file(
-      "site/payments.csv",
-      """
-        unit,date,amount,cheque
-        101,2026-10-01,120.00,101
-        101,2026-11-02,120,1002
-        101,2026-12-03,100,cash
-
-        """,
-    )
-    write_file("site/notices.csv", "unit,date,notice\n")
-    expect run_command(schedule_site) == CommandResult {
-      stdout: """
-        Standing on 2027-01-06
-
-        Unit 101: owes too little to qualify
-          Balance 20.50, last paid on 2026-12-03
-              rules/north.txt:1: minimum owed: 100.00
-
-        """,
-    }
-  })
-}
-
-const plan_north = """
   minimum owed: 100.00
   overdue for: 30 days
   partial payment: continues
@@ -563,7 +36,7 @@ const plan_north = """
   holidays 2027: 01-01, 01-18, 02-15
   """
 
-const plan_south = """
+const south_rules = """
   minimum owed: 50.00
   overdue for: 10 days
   partial payment: restarts notices
@@ -574,309 +47,43 @@ const plan_south = """
   holidays: none
   """
 
-// Each argument has the rows of one file, without its header.
-fn with_rows(units: [Str], charges: [Str], payments: [Str], notices: [Str], scene: fn()) {
-  scenarios.run(main, autostart: false, () => {
-    write_file("site/rules/north.txt", plan_north)
-    write_file("site/rules/south.txt", plan_south)
-    write_file("site/units.csv", "unit,jurisdiction\n{units.join("\n")}\n")
-    write_file("site/charges.csv", "unit,date,amount\n{charges.join("\n")}\n")
-    write_file("site/payments.csv", "unit,date,amount\n{payments.join("\n")}\n")
-    write_file("site/notices.csv", "unit,date,notice\n{notices.join("\n")}\n")
-    scene()
-  })
+// A facility for a worked example. Each list has the rows of one file, without its header.
+data Site {
+  unit_columns: Text = "unit,jurisdiction",
+  units: List<Text>,
+  charges: List<Text>,
+  payments: List<Text> = [],
+  notices: List<Text> = [],
+  north: Text = north_rules,
 }
 
-test "a plan gives its groups in order, and counts them" with scenarios {
-  with_rows(
-    ["C-1,east", "A-3,north", "B-1,south", "A-2,north", "A-4,north", "A-1,north", "A-5,north"],
-    [
-      "A-3,2026-12-15,120.00", "B-1,2026-11-01,170.00", "A-2,2026-11-01,120.00",
-      "A-4,2026-11-01,120.00", "A-1,2026-10-01,240.00", "A-5,2026-11-01,120.00",
-      "A-5,2027-01-07,120.00",
-    ],
-    ["A-4,2026-12-01,120.00", "A-1,2026-12-10,40.00", "A-5,2026-12-01,21.00"],
-    [
-      "A-3,2027-01-04,Preliminary notice",
-      "A-2,2026-12-28,Preliminary notice",
-      "A-1,2026-11-02,Preliminary notice",
-      "A-1,2026-12-18,Notice of sale",
-    ],
-    () => {
-      expect run_command("plan site --on 2027-01-06 --auction 2027-02-10") == CommandResult {
-        exit_code: 1,
-        stdout: """
-          Plan on 2027-01-06 for an auction on 2027-02-10
-
-          Unit A-1: READY
-            Balance 200.00, last paid on 2026-12-10
-
-          Unit B-1: NEEDS NOTICES
-            Balance 170.00
-            Default notice: send from 2027-01-06 to 2027-01-15
-                rules/south.txt:4: notice 1: Default notice, wait 10 days ending on a business day
-            First ad: send after that wait, by 2027-01-26
-                rules/south.txt:5: notice 2: First ad, wait 6 days
-            Second ad: send after that wait, by 2027-02-02
-                rules/south.txt:6: notice 3: Second ad, wait 7 days
-
-          Unit A-2: NEEDS NOTICES
-            Balance 120.00
-            Notice of sale: send from 2027-01-12 to 2027-01-19
-                rules/north.txt:5: notice 2: Notice of sale, wait 15 business days
-
-          Unit A-3: NOT THAT DAY
-            Balance 120.00
-            The earliest date is 2027-02-24
-
-          Unit C-1: STOPPED, for lack of rules
-            Balance 0.00
-            rules/east.txt: no such file or folder
-
-          1 ready, 2 needing notices, 1 not that day, 1 stopped, 2 left out
-
-          """,
-      }
-    },
-  )
+fn Site.files(self) -> List<(Text, Text)> {
+  [
+    ("units.csv", "{@unit_columns}\n{@units.join("\n")}\n"),
+    ("charges.csv", "unit,date,amount\n{@charges.join("\n")}\n"),
+    ("payments.csv", "unit,date,amount\n{@payments.join("\n")}\n"),
+    ("notices.csv", "unit,date,notice\n{@notices.join("\n")}\n"),
+    ("rules/north.txt", @north),
+    ("rules/south.txt", south_rules),
+  ]
 }
 
-test "a notice's first day may be its last, and a day later is too late" with scenarios {
-  with_rows(
-    ["B-2,south", "B-1,south"],
-    ["B-2,2026-11-01,170.00", "B-1,2026-11-01,170.00"],
-    ["B-2,2027-01-06,20.00"],
-    ["B-2,2026-11-12,Default notice", "B-2,2026-12-01,First ad", "B-2,2026-12-08,Second ad"],
-    () => {
-      expect run_command("plan site --on 2027-01-06 --auction 2027-02-02") == CommandResult {
-        stdout: """
-          Plan on 2027-01-06 for an auction on 2027-02-02
-
-          Unit B-1: NEEDS NOTICES
-            Balance 170.00
-            Default notice: send from 2027-01-06 to 2027-01-06
-                rules/south.txt:4: notice 1: Default notice, wait 10 days ending on a business day
-            First ad: send after that wait, by 2027-01-18
-                rules/south.txt:5: notice 2: First ad, wait 6 days
-            Second ad: send after that wait, by 2027-01-25
-                rules/south.txt:6: notice 3: Second ad, wait 7 days
-
-          Unit B-2: NOT THAT DAY
-            Balance 150.00, last paid on 2027-01-06
-            The earliest date is 2027-02-03
-
-          0 ready, 1 needing notices, 1 not that day, 0 stopped, 0 left out
-
-          """,
-      }
-    },
-  )
+// A-1 owes 200.00, has had both notices, and may be auctioned on 2027-01-13.
+const notified = Site {
+  units: ["A-1,north"],
+  charges: ["A-1,2026-10-01,240.00"],
+  payments: ["A-1,2026-12-10,40.00"],
+  notices: ["A-1,2026-11-02,Preliminary notice", "A-1,2026-12-18,Notice of sale"],
 }
 
-test "the most urgent notice comes first, and ties keep their order" with scenarios {
-  with_rows(
-    ["B-2,south", "A-3,north", "B-1,south", "A-2,north"],
-    [
-      "B-2,2026-11-01,170.00", "A-3,2026-12-15,120.00", "B-1,2026-11-01,170.00",
-      "A-2,2026-11-01,120.00",
-    ],
-    ["B-2,2027-01-06,20.00"],
-    [
-      "B-2,2026-11-12,Default notice",
-      "B-2,2026-12-01,First ad",
-      "B-2,2026-12-08,Second ad",
-      "A-3,2027-01-04,Preliminary notice",
-      "A-2,2026-12-28,Preliminary notice",
-    ],
-    () => {
-      expect run_command("plan site --on 2027-01-06 --auction 2027-03-02") == CommandResult {
-        stdout: """
-          Plan on 2027-01-06 for an auction on 2027-03-02
+const schedule_site = "schedule site --on 2027-01-06"
+const approve_site = "approve site --on 2027-01-06 --unit A-1 --auction 2027-01-13"
+const plan_site = "plan site --on 2027-01-06 --auction 2027-01-13"
+const every_command: [Str] = [schedule_site, approve_site, plan_site]
 
-          Unit A-3: NEEDS NOTICES
-            Balance 120.00
-            Preliminary notice: send from 2027-01-15 to 2027-01-21
-                rules/north.txt:4: notice 1: Preliminary notice, wait 14 days
-            Notice of sale: send after that wait, by 2027-02-05
-                rules/north.txt:5: notice 2: Notice of sale, wait 15 business days
-
-          Unit B-2: NEEDS NOTICES
-            Balance 150.00, last paid on 2027-01-06
-            Default notice: send from 2027-01-07 to 2027-02-03
-                rules/south.txt:4: notice 1: Default notice, wait 10 days ending on a business day
-            First ad: send after that wait, by 2027-02-15
-                rules/south.txt:5: notice 2: First ad, wait 6 days
-            Second ad: send after that wait, by 2027-02-22
-                rules/south.txt:6: notice 3: Second ad, wait 7 days
-
-          Unit B-1: NEEDS NOTICES
-            Balance 170.00
-            Default notice: send from 2027-01-06 to 2027-02-03
-                rules/south.txt:4: notice 1: Default notice, wait 10 days ending on a business day
-            First ad: send after that wait, by 2027-02-15
-                rules/south.txt:5: notice 2: First ad, wait 6 days
-            Second ad: send after that wait, by 2027-02-22
-                rules/south.txt:6: notice 3: Second ad, wait 7 days
-
-          Unit A-2: NEEDS NOTICES
-            Balance 120.00
-            Notice of sale: send from 2027-01-12 to 2027-02-05
-                rules/north.txt:5: notice 2: Notice of sale, wait 15 business days
-
-          0 ready, 4 needing notices, 0 not that day, 0 stopped, 0 left out
-
-          """,
-      }
-    },
-  )
-}
-
-test "a unit that can't be sold that day gets the first reason" with scenarios {
-  with_rows(
-    ["A-6,north", "A-1,north", "A-2,north", "B-3,south"],
-    [
-      "A-6,2026-10-01,240.00", "A-1,2026-10-01,240.00", "A-2,2026-11-01,120.00",
-      "B-3,2026-11-01,170.00",
-    ],
-    ["A-6,2027-01-08,10.00", "A-6,2027-12-28,230.00", "A-1,2026-12-10,40.00"],
-    [
-      "A-6,2026-11-02,Preliminary notice",
-      "A-6,2026-12-18,Notice of sale",
-      "A-1,2026-11-02,Preliminary notice",
-      "A-1,2026-12-18,Notice of sale",
-      "A-2,2026-12-28,Preliminary notice",
-      "B-3,2026-11-12,Default notice",
-      "B-3,2026-12-01,First ad",
-      "B-3,2026-12-08,Second ad",
-    ],
-    () => {
-      expect run_command("plan site --on 2027-01-06 --auction 2027-01-18") == CommandResult {
-        stdout: """
-          Plan on 2027-01-06 for an auction on 2027-01-18
-
-          Unit B-3: READY
-            Balance 170.00
-
-          Unit A-6: NOT THAT DAY
-            Balance 240.00
-            Not counted: 2 payments or notices dated after 2027-01-06
-            A payment or notice is dated 2027-12-28, after 2027-01-06
-
-          Unit A-1: NOT THAT DAY
-            Balance 200.00, last paid on 2026-12-10
-            That isn't a business day
-
-          Unit A-2: NOT THAT DAY
-            Balance 120.00
-            The earliest date is 2027-02-04
-
-          1 ready, 0 needing notices, 3 not that day, 0 stopped, 0 left out
-
-          """,
-      }
-    },
-  )
-}
-
-test "a plan stops only the units that need a year with no holidays listed" with scenarios {
-  with_rows(
-    ["A-2,north", "A-4,north", "B-3,south"],
-    ["A-2,2026-11-01,120.00", "A-4,2026-11-01,120.00", "B-3,2026-11-01,170.00"],
-    ["A-4,2026-12-01,120.00"],
-    [
-      "A-2,2026-12-28,Preliminary notice",
-      "B-3,2026-11-12,Default notice",
-      "B-3,2026-12-01,First ad",
-      "B-3,2026-12-08,Second ad",
-    ],
-    () => {
-      expect run_command("plan site --on 2027-12-01 --auction 2028-01-12") == CommandResult {
-        exit_code: 1,
-        stdout: """
-          Plan on 2027-12-01 for an auction on 2028-01-12
-
-          Unit B-3: READY
-            Balance 170.00
-
-          Unit A-2: STOPPED, for lack of rules
-            Balance 120.00
-            rules/north.txt: no rule for "holidays 2028"
-
-          1 ready, 0 needing notices, 0 not that day, 1 stopped, 1 left out
-
-          """,
-      }
-    },
-  )
-}
-
-test "a plan for one unit counts only that unit" with scenarios {
-  with_rows(
-    ["A-1,north", "A-4,north"],
-    ["A-1,2026-10-01,240.00", "A-4,2026-11-01,120.00"],
-    ["A-1,2026-12-10,40.00", "A-4,2026-12-01,120.00"],
-    ["A-1,2026-11-02,Preliminary notice", "A-1,2026-12-18,Notice of sale"],
-    () => {
-      expect run_command("plan site --on 2027-01-06 --auction 2027-02-10 --unit a-4")
-        == CommandResult {
-          stdout: """
-            Plan on 2027-01-06 for an auction on 2027-02-10
-
-            0 ready, 0 needing notices, 0 not that day, 0 stopped, 1 left out
-
-            """,
-        }
-    },
-  )
-}
-
-test "a bad record stops a plan" with scenarios {
-  with_rows(
-    ["A-1,north"],
-    ["A-1,2026-10-01,240.00"],
-    ["A-1,2026-12-10,40.00", "A-9,2027-01-05,200.00"],
-    ["A-1,2026-11-02,Preliminary notice", "A-1,2026-12-18,Notice of sale"],
-    () => {
-      expect run_command("plan site --on 2027-01-06 --auction 2027-02-10")
-        == bad_record("payments.csv: unit \"A-9\" isn't in units.csv, on line 3")
-    },
-  )
-}
-
-test "a minimum with three decimals stops its units" with scenarios {
-  with_rows(
-    ["A-1,north"],
-    ["A-1,2026-10-01,240.00"],
-    ["A-1,2026-12-10,40.00"],
-    ["A-1,2026-11-02,Preliminary notice", "A-1,2026-12-18,Notice of sale"],
-    () => {
-      write_file("site/rules/north.txt", plan_north.replace("100.00", "1.200"))
-      expect run_command("schedule site --on 2027-01-06") == CommandResult {
-        exit_code: 1,
-        stdout: """
-          Standing on 2027-01-06
-
-          Unit A-1: STOPPED, for lack of rules
-            Balance 200.00, last paid on 2026-12-10
-            rules/north.txt:1: expected an amount such as 100.00, or 0.01 if any debt is enough
-
-          """,
-      }
-    },
-  )
-}
-
-// As `with_rows`, but each unit's row ends in its hold.
-fn with_holds(units: [Str], charges: [Str], payments: [Str], notices: [Str], scene: fn()) {
-  with_rows([], charges, payments, notices, () => {
-    write_file("site/units.csv", "unit,jurisdiction,hold\n{units.join("\n")}\n")
-    scene()
-  })
-}
-
-// What's printed for a unit that has had both notices, and for one that has had neither.
+// What's printed after the balance of a unit that has had both notices, and of one that has had
+// neither.
 const notified_lines = """
-    Balance 200.00, last paid on 2026-12-10
     Notices count from 2026-11-01: 100.00 or more unpaid since 2026-10-01
         rules/north.txt:1: minimum owed: 100.00
         rules/north.txt:2: overdue for: 30 days
@@ -906,230 +113,1002 @@ const unnotified_lines = """
         rules/north.txt:5: notice 2: Notice of sale, wait 15 business days
   """
 
-test "a hold adds a line to the schedule, even for a unit that's paid up" with scenarios {
-  with_holds(
-    ["A-1,north,\"Disputed, see letter of Dec 20\"", "A-2,north,", "A-3,north,  military service "],
-    ["A-1,2026-10-01,240.00", "A-2,2026-11-01,120.00", "A-3,2026-11-01,120.00"],
-    ["A-1,2026-12-10,40.00", "A-3,2026-12-01,120.00"],
-    ["A-1,2026-11-02,Preliminary notice", "A-1,2026-12-18,Notice of sale"],
-    () => {
-      expect run_command(schedule_site) == CommandResult {
+fn schedule_of(unit: Str, today: Str = "2027-01-06") -> CommandResult {
+  run_command("schedule site --on {today} --unit {unit}")
+}
+
+fn last_line(result: CommandResult) -> (Int, Text) {
+  (result.exit_code, result.stdout.lines().last() else "")
+}
+
+test "every unit is reported, though one has no rules" with scenarios {
+  with_site(example_files(), () => {
+    expect run_command("schedule site --on 2027-01-06")
+      == CommandResult { exit_code: 1, stdout: example_output.utf8_lossy() }
+  })
+}
+
+test "one unit can be asked for" with scenarios {
+  with_site(example_files(), () => {
+    expect schedule_of("b-202") == CommandResult {
+      stdout: """
+        Standing on 2027-01-06
+
+        Unit B-202: paid up
+          Balance 0.00, last paid on 2026-12-03
+              rules/southport.txt:2: minimum owed: 50.00  # Code 12.1
+
+        """,
+    }
+  })
+}
+
+test "each way of lacking rules stops the unit, and says what's lacking" with scenarios {
+  with_site(example_files(), () => {
+    expect last_line(schedule_of("A-101", "2028-01-06"))
+      == (1, "  rules/northland.txt: no rule for \"holidays 2028\"")
+    expect last_line(schedule_of("B-201", "9999-12-30"))
+      == (1, "  rules/southport.txt: the schedule would go past the year 9999")
+
+    write_file("site/notices.csv", "unit,date,notice\nA-101,2026-12-01,Reminder")
+    expect last_line(schedule_of("A-101"))
+      == (1, "  rules/northland.txt: no rule for \"Reminder\", sent on 2026-12-01")
+
+    write_file("site/rules/eastvale.txt", "minimum owed: 5")
+    expect last_line(schedule_of("C-301")) == (1, "  rules/eastvale.txt: no rule for \"holidays\"")
+    write_file("site/rules/eastvale.txt", "\nminimum owed")
+    expect last_line(schedule_of("C-301")) == (1, "  rules/eastvale.txt:2: expected RULE: VALUE")
+    write_file("site/rules/eastvale.txt", concat(["# Act ", [0xa7], " 3"]))
+    expect last_line(schedule_of("C-301")) == (1, "  rules/eastvale.txt: it isn't UTF-8 text")
+  })
+}
+
+test "a jurisdiction can't be blank, or name a file outside rules/" with scenarios {
+  with_site(example_files(), () => {
+    units = "unit,jurisdiction\nA-101,\nA-102,../rules/northland\nB-201,\nB-202,\nB-203,\nC-301,"
+    write_file("site/units.csv", units)
+    expect last_line(schedule_of("A-101")) == (1, "  units.csv gives this unit no jurisdiction")
+    expect schedule_of("A-102").stdout.contains("Unit A-102: STOPPED")
+  })
+}
+
+test "bad records or arguments print no dates at all" with scenarios {
+  with_site(example_files(), () => {
+    expect schedule_of("Z-9")
+      == CommandResult { exit_code: 2, stderr: "liens: unit \"Z-9\" isn't in units.csv\n" }
+    expect run_command("schedule other --on 2027-01-06") == CommandResult {
+      exit_code: 2,
+      stderr: "liens: \"other/units.csv\": no such file or folder\n",
+    }
+
+    expect run_command("schedule site").exit_code == 2
+    expect schedule_of("A-101", "2027-02-30").exit_code == 2
+
+    write_file("site/payments.csv", "unit,date,amount\nA101,2027-01-05,440.00")
+    expect schedule_of("A-101") == CommandResult {
+      exit_code: 2,
+      stderr: "liens: payments.csv: unit \"A101\" isn't in units.csv, on line 2\n",
+    }
+  })
+}
+
+test "no command goes on without one of the four files" with scenarios {
+  lost = each("units.csv", "charges.csv", "payments.csv", "notices.csv")
+  command =
+    each("schedule site", "approve site --auction 2027-01-13", "plan site --auction 2027-01-13")
+  with_site(example_files().filter(file => file.0 != lost), () => {
+    expect run_command("{command} --on 2027-01-06 --unit A-101")
+      == CommandResult { exit_code: 2, stderr: "liens: \"site/{lost}\": no such file or folder\n" }
+  })
+}
+
+fn approval_of(unit: Str, auction: Str) -> (Int, Text) {
+  last_line(run_command("approve site --on 2027-01-06 --unit {unit} --auction {auction}"))
+}
+
+test "only an approved auction exits with 0" with scenarios {
+  with_site(example_files(), () => {
+    expect approval_of("A-101", "2027-01-13")
+      == (0, "APPROVED: auction on 2027-01-13, unless a payment comes in first")
+    expect approval_of("A-101", "2027-01-12")
+      == (1, "NOT APPROVED: auction on 2027-01-12: the earliest date is 2027-01-13")
+    expect approval_of("A-101", "2027-01-17")
+      == (1, "      rules/northland.txt:7: closed weekdays: saturday, sunday  # s. 1")
+    expect approval_of("A-101", "2027-01-18")
+      == (1, "      rules/northland.txt:9: holidays 2027: 01-01, 01-18, 05-31, 11-25, 12-24")
+    expect approval_of("A-102", "2027-06-01")
+      == (1, "NOT APPROVED: auction on 2027-06-01: the unit isn't on the schedule")
+    expect approval_of("B-201", "2027-06-01")
+      == (1, "NOT APPROVED: auction on 2027-06-01: \"Default notice\" still has to be sent")
+    expect approval_of("C-301", "2027-06-01") == (1, "  rules/eastvale.txt: no such file or folder")
+
+    write_file("site/payments.csv", "unit,date,amount\nA-101,2027-01-08,480.00")
+    expect approval_of("A-101", "2027-01-13")
+      == (
+        1,
+        "NOT APPROVED: auction on 2027-01-13: a payment or notice is dated 2027-01-08, after "
+          + "2027-01-06. Ask again with --on 2027-01-08",
+      )
+  })
+}
+
+test "an option that's given twice is refused, so no answer is taken for another's" with scenarios {
+  (command, option) = each(
+    ("approve site --unit B-201 --unit A-101 --auction 2027-01-13", "--unit"),
+    ("approve site --unit A-101 --auction 2027-01-12 --auction 2027-01-13", "--auction"),
+    ("plan site --auction 2027-01-12 --auction 2027-01-13", "--auction"),
+    ("schedule site --unit C-301 --unit B-202", "--unit"),
+    ("schedule site --unit B-202 --on 2026-12-02", "--on"),
+  )
+  with_site(example_files(), () => {
+    expect run_command("{command} --on 2027-01-06")
+      == CommandResult { exit_code: 2, stderr: "liens: {option} was given twice (see --help)\n" }
+  })
+}
+
+test "a reader that goes away ends the tool with 141" with scenarios {
+  with_site(example_files(), () => {
+    process = start_command("schedule site --on 2027-01-06")
+    process.close_output()
+    expect process.wait_for_exit(1m) == 141
+  })
+}
+
+// A hold cuts most answers short, so only the tests that are about holds keep them.
+
+test "all that schedule and approve print matches a model" (drawn: Case, delay: ModelDay)
+    with scenarios {
+  set_time_limit(120s)
+  case = drawn.without_holds()
+  with_site(case.files(), () => {
+    for today in 0..=70 by 5 {
+      printed = run_command("schedule site --on {date(today)}")
+      expect (printed.exit_code, printed.stdout) == case.schedule(today)
+
+      auction = today + delay
+      for unit in case.units() {
+        verdict = run_command(
+          "approve site --on {date(today)} --unit {unit.name} --auction {date(auction)}"
+        )
+        expect (verdict.exit_code, verdict.stdout) == unit.approve(today, auction)
+      }
+    }
+  })
+}
+
+test "all that plan prints matches a model" (drawn: Case, delay: ModelDay) with scenarios {
+  set_time_limit(120s)
+  with_site([], () => {
+    for today in 0..=70 by 7 {
+      // As they're drawn, most units have a later record, which leaves nothing to plan.
+      for case in [drawn.without_holds(), drawn.without_holds().as_of(today)] {
+        write_site(case.files())
+        for auction in [today + delay - 1, today + delay + 10] {
+          printed = run_command("plan site --on {date(today)} --auction {date(auction)}")
+          expect (printed.exit_code, printed.stdout) == case.plan(today, auction)
+        }
+      }
+    }
+  })
+}
+
+test "with holds, all that each command prints matches a model" (drawn: Case, delay: ModelDay)
+    with scenarios {
+  set_time_limit(120s)
+  with_site([], () => {
+    for today in 14..=70 by 14 {
+      auction = today + delay
+      options = "--on {date(today)} --auction {date(auction)}"
+      for case in [drawn, drawn.as_of(today)] {
+        write_site(case.files())
+        scheduled = run_command("schedule site --on {date(today)}")
+        expect (scheduled.exit_code, scheduled.stdout) == case.schedule(today)
+
+        planned = run_command("plan site {options}")
+        expect (planned.exit_code, planned.stdout) == case.plan(today, auction)
+
+        verdict = run_command("approve site {options} --unit U0")
+        expect (verdict.exit_code, verdict.stdout) == case.units()[0].approve(today, auction)
+      }
+    }
+  })
+}
+
+// The next four tests use the model only for its files and its closed days, so they don't share
+// its reading of the rules.
+
+// Returns what `schedule`, `approve` and `plan` say of one unit.
+fn answers(
+  case: Case,
+  unit: Str,
+  today: Int,
+  auction: Int,
+) -> (CommandResult, CommandResult, CommandResult) {
+  write_site(case.files())
+  options = "--on {date(today)} --unit {unit}"
+  scheduled = run_command("schedule site {options}")
+  verdict = run_command("approve site {options} --auction {date(auction)}")
+  (scheduled, verdict, run_command("plan site {options} --auction {date(auction)}"))
+}
+
+test "a hold stops its unit's sale, and changes no schedule and no other unit" (
+  drawn: Case,
+  delay: ModelDay,
+) with scenarios {
+  set_time_limit(120s)
+  with_site([], () => {
+    for today in [20, 45, 70] {
+      case = drawn.as_of(today)
+      for unit in case.units() {
+        held = answers(case, unit.name, today, today + delay)
+        cleared = answers(case.without_holds(), unit.name, today, today + delay)
+        if not unit.is_on_hold() {
+          expect held == cleared
+          continue
+        }
+
+        (scheduled, verdict, planned) = held
+        expect scheduled.exit_code == cleared.0.exit_code
+        expect scheduled.stdout.lines().filter(line => not line.starts_with("  On hold: "))
+          == cleared.0.stdout.lines()
+        expect verdict.exit_code == 1 and not verdict.stdout.contains("\nAPPROVED")
+        expect planned.stdout.contains("\n0 ready, 0 needing notices")
+      }
+    }
+  })
+}
+
+// Returns the date that follows `lead` in the first line that has it.
+fn date_after(lead: Str, printed: Str) -> Text? { (try printed.cut_text(lead).1).first_bytes(10) }
+
+test "a manager who follows the schedule gets the auction that it offered, and none sooner" (
+  drawn: Case,
+) with scenarios {
+  set_time_limit(120s)
+  case = drawn.without_holds()
+  with_site(case.files(), () => {
+    write_file("site/notices.csv", "unit,date,notice\n")
+
+    // Every charge and payment is dated by day 30.
+    printed = run_command("schedule site --on {date(30)} --unit U0").stdout
+    auction = date_after("Earliest auction: ", printed) else return
+    for line in printed.lines() {
+      (name, some(rest)) = line.trim().cut_text(": SEND on ") else continue
+      expect run_command("approve site --on {rest[..10]} --unit U0 --auction {auction}").exit_code
+        == 1
+
+      write_file(
+        "site/notices.csv",
+        "{read_file("site/notices.csv") else ""}U0,{rest[..10]},{name}\n",
+      )
+      again = run_command("schedule site --on {rest[..10]} --unit U0").stdout
+      expect date_after("Earliest auction: ", again) == auction
+    }
+
+    for day in 30..90 {
+      verdict = run_command("approve site --on {date(day)} --unit U0 --auction {date(day)}")
+      expect (verdict.exit_code == 0) == (date(day) == auction)
+      if date(day) == auction { return }
+    }
+
+    expect false
+  })
+}
+
+// Returns the name and the last day of each notice in a plan.
+fn last_days_in(printed: Str) -> List<(Text, Text)> {
+  printed.lines()
+    .filter(line => line.contains(": send "))
+    .map(line => (Text(line.trim().cut(':').0), Text(line.last_bytes(10))))
+}
+
+// Whether U0's auction is approved on `today`, with these notices on file beside the `earlier`
+// ones.
+fn is_approved(earlier: Str, sent: [(Text, Text)], today: Str, auction: Str) -> Bool {
+  write_file("site/notices.csv", earlier + sent.map(((name, day)) => "U0,{day},{name}\n").join(""))
+  run_command("approve site --on {today} --unit U0 --auction {auction}").exit_code == 0
+}
+
+test "a manager who meets each last day gets the auction, and one who misses any doesn't" (
+  drawn: Case,
+  delay: ModelDay,
+) with scenarios {
+  set_time_limit(120s)
+  with_site([], () => {
+    for today in 0..=70 by 7 {
+      case = drawn.without_holds().as_of(today)
+      write_site(case.files())
+      earlier = read_file("site/notices.csv") else panic("it was just written")
+      auction = date(today + delay + 5)
+      printed = run_command("plan site --on {date(today)} --unit U0 --auction {auction}").stdout
+      expect printed.contains("U0: READY") == is_approved(earlier, [], date(today), auction)
+
+      on_time = last_days_in(printed)
+      (_, final_day) = on_time.last() else continue
+      expect is_approved(earlier, on_time, final_day, auction)
+      expect is_approved(earlier, on_time, auction, auction)
+
+      // One notice slips by a business day, alone or with all those after it.
+      for first in 0..on_time.size {
+        var late = copy on_time
+        for at in first..late.size {
+          late[at].1 = case.units()[0].business_day_after(late[at].1)
+          expect not is_approved(earlier, late, auction, auction)
+        }
+      }
+    }
+  })
+}
+
+test "closed days that aren't quoted make no difference to a unit" (case: Case) with scenarios {
+  set_time_limit(120s)
+  with_site([], () => {
+    for today in 0..=70 by 7 {
+      write_site(case.files())
+      printed = run_command("schedule site --on {date(today)} --unit U0")
+      if printed.exit_code != 0 { continue }
+
+      for file in ["rules/place0.txt", "rules/place1.txt"] {
+        var quoted_only = ""
+        for line in (read_file("site/{file}") else "").lines() {
+          is_closing = line.starts_with("closed") or line.starts_with("holidays")
+          is_kept = not is_closing or printed.stdout.contains(line)
+          quoted_only.add(if is_kept { "{line}\n" } else { "{line.cut(':').0}: none\n" })
+        }
+
+        write_file("site/{file}", quoted_only)
+      }
+
+      expect run_command("schedule site --on {date(today)} --unit U0") == printed
+    }
+  })
+}
+
+fn bad_record(message: Str) -> CommandResult {
+  CommandResult { exit_code: 2, stderr: "liens: {message}\n" }
+}
+
+// What `approve_site` prints for `notified`. `not_counted` is the line about any later records.
+fn notified_report(verdict: Str, not_counted: Str = "") -> Text {
+  """
+    Standing on 2027-01-06
+
+    Unit A-1: ON THE SCHEDULE
+      Balance 200.00, last paid on 2026-12-10
+    {not_counted}{notified_lines}
+
+    {verdict}
+
+    """
+}
+
+test "a former tenant's debt doesn't get the next tenant's goods auctioned" with scenarios {
+  site = Site {
+    ..notified,
+    unit_columns: "unit,jurisdiction,tenant since",
+    units: ["A-1,north,2027-01-01"],
+    charges: notified.charges + ["A-1,2027-01-01,120.00"],
+  }
+
+  with_site(site.files(), () => {
+    expect run_command(each(approve_site, schedule_site)) == bad_record(
+      "charges.csv: the row is dated before its unit's \"tenant since\", 2027-01-01, on line 2"
+    )
+  })
+}
+
+test "even a former tenant's row of 0.00 stops the run" with scenarios {
+  site = Site {
+    ..notified,
+    unit_columns: "unit,jurisdiction,tenant since",
+    units: ["A-1,north,2026-10-01"],
+    payments: ["A-1,2026-09-30,0.00"],
+  }
+
+  with_site(site.files(), () => {
+    expect run_command(schedule_site) == bad_record(
+      "payments.csv: the row is dated before its unit's \"tenant since\", 2026-10-01, on line 2"
+    )
+  })
+}
+
+test "a first day's row, a later charge, a 0.00 and another unit block nothing" with scenarios {
+  site = Site {
+    ..notified,
+    unit_columns: "unit,jurisdiction,tenant since",
+    units: ["A-1,north,2026-10-01", "A-2,north,"],
+    charges: notified.charges + ["A-1,2027-02-01,120.00", "A-2,2019-03-01,50.00"],
+    payments: notified.payments + ["A-1,2027-02-01,0.00", "A-2,2027-02-01,50.00"],
+  }
+
+  with_site(site.files(), () => {
+    expect run_command(approve_site) == CommandResult {
+      stdout: notified_report("APPROVED: auction on 2027-01-13, unless a payment comes in first"),
+    }
+  })
+}
+
+test "a payment with the wrong year stops the auction" with scenarios {
+  with_site(example_files(), () => {
+    payments = "unit,date,amount\nA-101,2026-12-10,40.00\nA-101,2027-12-28,440.00\n"
+    write_file("site/payments.csv", payments)
+    expect approval_of("A-101", "2027-01-13")
+      == (
+        1,
+        "NOT APPROVED: auction on 2027-01-13: a payment or notice is dated 2027-12-28, after the "
+          + "auction. Check its date",
+      )
+  })
+}
+
+const two_not_counted = "  Not counted: 2 payments or notices dated after 2027-01-06\n"
+
+test "the latest record after the auction is the one that's named" with scenarios {
+  site = Site {
+    ..notified,
+    payments: notified.payments + ["A-1,2027-12-28,200.00"],
+    notices: notified.notices + ["A-1,2027-01-14,Notice of sale"],
+  }
+
+  with_site(site.files(), () => {
+    verdict = "NOT APPROVED: auction on 2027-01-13: a payment or notice is dated 2027-12-28, after "
+      + "the auction. Check its date"
+    expect run_command(approve_site)
+      == CommandResult { exit_code: 1, stdout: notified_report(verdict, two_not_counted) }
+  })
+}
+
+test "a record up to the day of the auction is named before one after it" with scenarios {
+  payments = notified.payments + ["A-1,2027-12-28,190.00", "A-1,2027-01-13,10.00"]
+  with_site(Site { ..notified, payments }.files(), () => {
+    verdict = "NOT APPROVED: auction on 2027-01-13: a payment or notice is dated 2027-01-13, after "
+      + "2027-01-06. Ask again with --on 2027-01-13"
+    expect run_command(approve_site)
+      == CommandResult { exit_code: 1, stdout: notified_report(verdict, two_not_counted) }
+  })
+}
+
+test "a payment of twelve hundred isn't read as one" with scenarios {
+  (payments, problem) = each(
+    ("unit,date,amount,memo\nA-1,2027-01-05,1,200.00\n", "seems to go on in the next column"),
+    ("unit,date,amount\nA-1,2027-01-05,1.200\n", "has three digits after its point"),
+  )
+  with_site(notified.files(), () => {
+    write_file("site/payments.csv", payments)
+    expect run_command(each(approve_site, schedule_site))
+      == bad_record("payments.csv: the amount {problem}, so write it as in 1200.00, on line 2")
+  })
+}
+
+test "other amounts are read, even before a cheque's number or a unit's" with scenarios {
+  with_site(Site { ..notified, units: ["101,north"], notices: [] }.files(), () => {
+    write_file(
+      "site/charges.csv",
+      "date,amount,unit\n2026-10-01,120,101\n2026-11-01,120.0000,101\n2026-12-01,120.5,101\n",
+    )
+    write_file(
+      "site/payments.csv",
+      """
+        unit,date,amount,cheque
+        101,2026-10-01,120.00,101
+        101,2026-11-02,120,1002
+        101,2026-12-03,100,cash
+
+        """,
+    )
+    expect run_command(schedule_site) == CommandResult {
+      stdout: """
+        Standing on 2027-01-06
+
+        Unit 101: owes too little to qualify
+          Balance 20.50, last paid on 2026-12-03
+              rules/north.txt:1: minimum owed: 100.00
+
+        """,
+    }
+  })
+}
+
+test "a plan gives its groups in order, and counts them" with scenarios {
+  site = Site {
+    units: [
+      "C-1,east", "A-3,north", "B-1,south", "A-2,north", "A-4,north", "A-1,north", "A-5,north",
+    ],
+    charges: [
+      "A-3,2026-12-15,120.00", "B-1,2026-11-01,170.00", "A-2,2026-11-01,120.00",
+      "A-4,2026-11-01,120.00", "A-1,2026-10-01,240.00", "A-5,2026-11-01,120.00",
+      "A-5,2027-01-07,120.00",
+    ],
+    payments: ["A-4,2026-12-01,120.00", "A-1,2026-12-10,40.00", "A-5,2026-12-01,21.00"],
+    notices: [
+      "A-3,2027-01-04,Preliminary notice",
+      "A-2,2026-12-28,Preliminary notice",
+      "A-1,2026-11-02,Preliminary notice",
+      "A-1,2026-12-18,Notice of sale",
+    ],
+  }
+
+  with_site(site.files(), () => {
+    expect run_command("plan site --on 2027-01-06 --auction 2027-02-10") == CommandResult {
+      exit_code: 1,
+      stdout: """
+        Plan on 2027-01-06 for an auction on 2027-02-10
+
+        Unit A-1: READY
+          Balance 200.00, last paid on 2026-12-10
+
+        Unit B-1: NEEDS NOTICES
+          Balance 170.00
+          Default notice: send from 2027-01-06 to 2027-01-15
+              rules/south.txt:4: notice 1: Default notice, wait 10 days ending on a business day
+          First ad: send after that wait, by 2027-01-26
+              rules/south.txt:5: notice 2: First ad, wait 6 days
+          Second ad: send after that wait, by 2027-02-02
+              rules/south.txt:6: notice 3: Second ad, wait 7 days
+
+        Unit A-2: NEEDS NOTICES
+          Balance 120.00
+          Notice of sale: send from 2027-01-12 to 2027-01-19
+              rules/north.txt:5: notice 2: Notice of sale, wait 15 business days
+
+        Unit A-3: NOT THAT DAY
+          Balance 120.00
+          The earliest date is 2027-02-24
+
+        Unit C-1: STOPPED, for lack of rules
+          Balance 0.00
+          rules/east.txt: no such file or folder
+
+        1 ready, 2 needing notices, 1 not that day, 1 stopped, 2 left out
+
+        """,
+    }
+  })
+}
+
+test "a notice's first day may be its last, and a day later is too late" with scenarios {
+  site = Site {
+    units: ["B-2,south", "B-1,south"],
+    charges: ["B-2,2026-11-01,170.00", "B-1,2026-11-01,170.00"],
+    payments: ["B-2,2027-01-06,20.00"],
+    notices: [
+      "B-2,2026-11-12,Default notice",
+      "B-2,2026-12-01,First ad",
+      "B-2,2026-12-08,Second ad",
+    ],
+  }
+
+  with_site(site.files(), () => {
+    expect run_command("plan site --on 2027-01-06 --auction 2027-02-02") == CommandResult {
+      stdout: """
+        Plan on 2027-01-06 for an auction on 2027-02-02
+
+        Unit B-1: NEEDS NOTICES
+          Balance 170.00
+          Default notice: send from 2027-01-06 to 2027-01-06
+              rules/south.txt:4: notice 1: Default notice, wait 10 days ending on a business day
+          First ad: send after that wait, by 2027-01-18
+              rules/south.txt:5: notice 2: First ad, wait 6 days
+          Second ad: send after that wait, by 2027-01-25
+              rules/south.txt:6: notice 3: Second ad, wait 7 days
+
+        Unit B-2: NOT THAT DAY
+          Balance 150.00, last paid on 2027-01-06
+          The earliest date is 2027-02-03
+
+        0 ready, 1 needing notices, 1 not that day, 0 stopped, 0 left out
+
+        """,
+    }
+  })
+}
+
+test "the most urgent notice comes first, and ties keep their order" with scenarios {
+  site = Site {
+    units: ["B-2,south", "A-3,north", "B-1,south", "A-2,north"],
+    charges: [
+      "B-2,2026-11-01,170.00", "A-3,2026-12-15,120.00", "B-1,2026-11-01,170.00",
+      "A-2,2026-11-01,120.00",
+    ],
+    payments: ["B-2,2027-01-06,20.00"],
+    notices: [
+      "B-2,2026-11-12,Default notice",
+      "B-2,2026-12-01,First ad",
+      "B-2,2026-12-08,Second ad",
+      "A-3,2027-01-04,Preliminary notice",
+      "A-2,2026-12-28,Preliminary notice",
+    ],
+  }
+
+  with_site(site.files(), () => {
+    expect run_command("plan site --on 2027-01-06 --auction 2027-03-02") == CommandResult {
+      stdout: """
+        Plan on 2027-01-06 for an auction on 2027-03-02
+
+        Unit A-3: NEEDS NOTICES
+          Balance 120.00
+          Preliminary notice: send from 2027-01-15 to 2027-01-21
+              rules/north.txt:4: notice 1: Preliminary notice, wait 14 days
+          Notice of sale: send after that wait, by 2027-02-05
+              rules/north.txt:5: notice 2: Notice of sale, wait 15 business days
+
+        Unit B-2: NEEDS NOTICES
+          Balance 150.00, last paid on 2027-01-06
+          Default notice: send from 2027-01-07 to 2027-02-03
+              rules/south.txt:4: notice 1: Default notice, wait 10 days ending on a business day
+          First ad: send after that wait, by 2027-02-15
+              rules/south.txt:5: notice 2: First ad, wait 6 days
+          Second ad: send after that wait, by 2027-02-22
+              rules/south.txt:6: notice 3: Second ad, wait 7 days
+
+        Unit B-1: NEEDS NOTICES
+          Balance 170.00
+          Default notice: send from 2027-01-06 to 2027-02-03
+              rules/south.txt:4: notice 1: Default notice, wait 10 days ending on a business day
+          First ad: send after that wait, by 2027-02-15
+              rules/south.txt:5: notice 2: First ad, wait 6 days
+          Second ad: send after that wait, by 2027-02-22
+              rules/south.txt:6: notice 3: Second ad, wait 7 days
+
+        Unit A-2: NEEDS NOTICES
+          Balance 120.00
+          Notice of sale: send from 2027-01-12 to 2027-02-05
+              rules/north.txt:5: notice 2: Notice of sale, wait 15 business days
+
+        0 ready, 4 needing notices, 0 not that day, 0 stopped, 0 left out
+
+        """,
+    }
+  })
+}
+
+test "a unit that can't be sold that day gets the first reason" with scenarios {
+  site = Site {
+    units: ["A-6,north", "A-1,north", "A-2,north", "B-3,south"],
+    charges: [
+      "A-6,2026-10-01,240.00", "A-1,2026-10-01,240.00", "A-2,2026-11-01,120.00",
+      "B-3,2026-11-01,170.00",
+    ],
+    payments: ["A-6,2027-01-08,10.00", "A-6,2027-12-28,230.00", "A-1,2026-12-10,40.00"],
+    notices: [
+      "A-6,2026-11-02,Preliminary notice",
+      "A-6,2026-12-18,Notice of sale",
+      "A-1,2026-11-02,Preliminary notice",
+      "A-1,2026-12-18,Notice of sale",
+      "A-2,2026-12-28,Preliminary notice",
+      "B-3,2026-11-12,Default notice",
+      "B-3,2026-12-01,First ad",
+      "B-3,2026-12-08,Second ad",
+    ],
+  }
+
+  with_site(site.files(), () => {
+    expect run_command("plan site --on 2027-01-06 --auction 2027-01-18") == CommandResult {
+      stdout: """
+        Plan on 2027-01-06 for an auction on 2027-01-18
+
+        Unit B-3: READY
+          Balance 170.00
+
+        Unit A-6: NOT THAT DAY
+          Balance 240.00
+          Not counted: 2 payments or notices dated after 2027-01-06
+          A payment or notice is dated 2027-12-28, after 2027-01-06
+
+        Unit A-1: NOT THAT DAY
+          Balance 200.00, last paid on 2026-12-10
+          That isn't a business day
+
+        Unit A-2: NOT THAT DAY
+          Balance 120.00
+          The earliest date is 2027-02-04
+
+        1 ready, 0 needing notices, 3 not that day, 0 stopped, 0 left out
+
+        """,
+    }
+  })
+}
+
+test "a plan stops only the units that need a year with no holidays listed" with scenarios {
+  site = Site {
+    units: ["A-2,north", "A-4,north", "B-3,south"],
+    charges: ["A-2,2026-11-01,120.00", "A-4,2026-11-01,120.00", "B-3,2026-11-01,170.00"],
+    payments: ["A-4,2026-12-01,120.00"],
+    notices: [
+      "A-2,2026-12-28,Preliminary notice",
+      "B-3,2026-11-12,Default notice",
+      "B-3,2026-12-01,First ad",
+      "B-3,2026-12-08,Second ad",
+    ],
+  }
+
+  with_site(site.files(), () => {
+    expect run_command("plan site --on 2027-12-01 --auction 2028-01-12") == CommandResult {
+      exit_code: 1,
+      stdout: """
+        Plan on 2027-12-01 for an auction on 2028-01-12
+
+        Unit B-3: READY
+          Balance 170.00
+
+        Unit A-2: STOPPED, for lack of rules
+          Balance 120.00
+          rules/north.txt: no rule for "holidays 2028"
+
+        1 ready, 0 needing notices, 0 not that day, 1 stopped, 1 left out
+
+        """,
+    }
+  })
+}
+
+test "a plan for one unit counts only that unit" with scenarios {
+  site = Site {
+    units: ["A-1,north", "A-4,north"],
+    charges: ["A-1,2026-10-01,240.00", "A-4,2026-11-01,120.00"],
+    payments: ["A-1,2026-12-10,40.00", "A-4,2026-12-01,120.00"],
+    notices: ["A-1,2026-11-02,Preliminary notice", "A-1,2026-12-18,Notice of sale"],
+  }
+
+  with_site(site.files(), () => {
+    expect run_command("plan site --on 2027-01-06 --auction 2027-02-10 --unit a-4")
+      == CommandResult {
         stdout: """
-          Standing on 2027-01-06
+          Plan on 2027-01-06 for an auction on 2027-02-10
 
-          Unit A-1: ON THE SCHEDULE
-            On hold: Disputed, see letter of Dec 20
-          {notified_lines}
-
-          Unit A-2: ON THE SCHEDULE
-            Balance 120.00
-          {unnotified_lines}
-
-          Unit A-3: paid up
-            On hold: military service
-            Balance 0.00, last paid on 2026-12-01
-                rules/north.txt:1: minimum owed: 100.00
+          0 ready, 0 needing notices, 0 not that day, 0 stopped, 1 left out
 
           """,
       }
-    },
-  )
+  })
+}
+
+test "a bad record stops a plan" with scenarios {
+  site = Site { ..notified, payments: ["A-1,2026-12-10,40.00", "A-9,2027-01-05,200.00"] }
+  with_site(site.files(), () => {
+    expect run_command("plan site --on 2027-01-06 --auction 2027-02-10")
+      == bad_record("payments.csv: unit \"A-9\" isn't in units.csv, on line 3")
+  })
+}
+
+test "a minimum with three decimals stops its units" with scenarios {
+  site = Site { ..notified, north: north_rules.replace("100.00", "1.200") }
+  with_site(site.files(), () => {
+    expect run_command("schedule site --on 2027-01-06") == CommandResult {
+      exit_code: 1,
+      stdout: """
+        Standing on 2027-01-06
+
+        Unit A-1: STOPPED, for lack of rules
+          Balance 200.00, last paid on 2026-12-10
+          rules/north.txt:1: expected an amount such as 100.00, or 0.01 if any debt is enough
+
+        """,
+    }
+  })
+}
+
+test "a hold adds a line to the schedule, even for a unit that's paid up" with scenarios {
+  site = Site {
+    unit_columns: "unit,jurisdiction,hold",
+    units: [
+      "A-1,north,\"Disputed, see letter of Dec 20\"",
+      "A-2,north,",
+      "A-3,north,  military service ",
+    ],
+    charges: ["A-1,2026-10-01,240.00", "A-2,2026-11-01,120.00", "A-3,2026-11-01,120.00"],
+    payments: ["A-1,2026-12-10,40.00", "A-3,2026-12-01,120.00"],
+    notices: ["A-1,2026-11-02,Preliminary notice", "A-1,2026-12-18,Notice of sale"],
+  }
+
+  with_site(site.files(), () => {
+    expect run_command(schedule_site) == CommandResult {
+      stdout: """
+        Standing on 2027-01-06
+
+        Unit A-1: ON THE SCHEDULE
+          On hold: Disputed, see letter of Dec 20
+          Balance 200.00, last paid on 2026-12-10
+        {notified_lines}
+
+        Unit A-2: ON THE SCHEDULE
+          Balance 120.00
+        {unnotified_lines}
+
+        Unit A-3: paid up
+          On hold: military service
+          Balance 0.00, last paid on 2026-12-01
+              rules/north.txt:1: minimum owed: 100.00
+
+        """,
+    }
+  })
 }
 
 test "a unit on hold is still stopped, or left out of a plan" with scenarios {
-  with_holds(
-    ["C-1,east,dispute", "A-3,north,military service", "A-2,north,", "A-1,north,"],
-    [
+  site = Site {
+    unit_columns: "unit,jurisdiction,hold",
+    units: ["C-1,east,dispute", "A-3,north,military service", "A-2,north,", "A-1,north,"],
+    charges: [
       "C-1,2026-11-01,120.00", "A-3,2026-11-01,120.00", "A-2,2026-11-01,120.00",
       "A-1,2026-10-01,240.00",
     ],
-    ["A-3,2026-12-01,120.00", "A-1,2026-12-10,40.00"],
-    ["A-1,2026-11-02,Preliminary notice", "A-1,2026-12-18,Notice of sale"],
-    () => {
-      verdict = run_command("approve site --on 2027-01-06 --unit C-1 --auction 2027-01-13")
-      expect verdict == CommandResult {
-        exit_code: 1,
-        stdout: """
-          Standing on 2027-01-06
+    payments: ["A-3,2026-12-01,120.00", "A-1,2026-12-10,40.00"],
+    notices: ["A-1,2026-11-02,Preliminary notice", "A-1,2026-12-18,Notice of sale"],
+  }
 
-          Unit C-1: STOPPED, for lack of rules
-            On hold: dispute
-            Balance 120.00
-            rules/east.txt: no such file or folder
+  with_site(site.files(), () => {
+    verdict = run_command("approve site --on 2027-01-06 --unit C-1 --auction 2027-01-13")
+    expect verdict == CommandResult {
+      exit_code: 1,
+      stdout: """
+        Standing on 2027-01-06
 
-          """,
-      }
+        Unit C-1: STOPPED, for lack of rules
+          On hold: dispute
+          Balance 120.00
+          rules/east.txt: no such file or folder
 
-      expect run_command("plan site --on 2027-01-06 --auction 2027-02-17") == CommandResult {
-        exit_code: 1,
-        stdout: """
-          Plan on 2027-01-06 for an auction on 2027-02-17
+        """,
+    }
 
-          Unit A-1: READY
-            Balance 200.00, last paid on 2026-12-10
+    expect run_command("plan site --on 2027-01-06 --auction 2027-02-17") == CommandResult {
+      exit_code: 1,
+      stdout: """
+        Plan on 2027-01-06 for an auction on 2027-02-17
 
-          Unit A-2: NEEDS NOTICES
-            Balance 120.00
-            Preliminary notice: send from 2027-01-06 to 2027-01-08
-                rules/north.txt:4: notice 1: Preliminary notice, wait 14 days
-            Notice of sale: send after that wait, by 2027-01-25
-                rules/north.txt:5: notice 2: Notice of sale, wait 15 business days
+        Unit A-1: READY
+          Balance 200.00, last paid on 2026-12-10
 
-          Unit C-1: STOPPED, for lack of rules
-            On hold: dispute
-            Balance 120.00
-            rules/east.txt: no such file or folder
+        Unit A-2: NEEDS NOTICES
+          Balance 120.00
+          Preliminary notice: send from 2027-01-06 to 2027-01-08
+              rules/north.txt:4: notice 1: Preliminary notice, wait 14 days
+          Notice of sale: send after that wait, by 2027-01-25
+              rules/north.txt:5: notice 2: Notice of sale, wait 15 business days
 
-          1 ready, 1 needing notices, 0 not that day, 1 stopped, 1 left out
+        Unit C-1: STOPPED, for lack of rules
+          On hold: dispute
+          Balance 120.00
+          rules/east.txt: no such file or folder
 
-          """,
-      }
-    },
-  )
+        1 ready, 1 needing notices, 0 not that day, 1 stopped, 1 left out
+
+        """,
+    }
+  })
 }
 
 test "a unit on hold isn't approved, though its neighbor with the same records is" with scenarios {
-  with_holds(
-    ["A-1,north,bankruptcy stay", "A-2,north,  "],
-    ["A-1,2026-10-01,240.00", "A-2,2026-10-01,240.00"],
-    ["A-1,2026-12-10,40.00", "A-2,2026-12-10,40.00"],
-    [
+  site = Site {
+    unit_columns: "unit,jurisdiction,hold",
+    units: ["A-1,north,bankruptcy stay", "A-2,north,  "],
+    charges: ["A-1,2026-10-01,240.00", "A-2,2026-10-01,240.00"],
+    payments: ["A-1,2026-12-10,40.00", "A-2,2026-12-10,40.00"],
+    notices: [
       "A-1,2026-11-02,Preliminary notice",
       "A-1,2026-12-18,Notice of sale",
       "A-2,2026-11-02,Preliminary notice",
       "A-2,2026-12-18,Notice of sale",
     ],
-    () => {
-      command = "approve site --on 2027-01-06 --auction 2027-01-13"
-      expect run_command("{command} --unit A-1") == CommandResult {
-        exit_code: 1,
-        stdout: """
-          Standing on 2027-01-06
+  }
 
-          Unit A-1: ON THE SCHEDULE
-            On hold: bankruptcy stay
-          {notified_lines}
+  with_site(site.files(), () => {
+    command = "approve site --on 2027-01-06 --auction 2027-01-13"
+    expect run_command("{command} --unit A-1") == CommandResult {
+      exit_code: 1,
+      stdout: """
+        Standing on 2027-01-06
 
-          NOT APPROVED: auction on 2027-01-13: the unit is on hold
+        Unit A-1: ON THE SCHEDULE
+          On hold: bankruptcy stay
+          Balance 200.00, last paid on 2026-12-10
+        {notified_lines}
 
-          """,
-      }
+        NOT APPROVED: auction on 2027-01-13: the unit is on hold
 
-      expect run_command("{command} --unit A-2") == CommandResult {
-        stdout: """
-          Standing on 2027-01-06
+        """,
+    }
 
-          Unit A-2: ON THE SCHEDULE
-          {notified_lines}
+    expect run_command("{command} --unit A-2") == CommandResult {
+      stdout: """
+        Standing on 2027-01-06
 
-          APPROVED: auction on 2027-01-13, unless a payment comes in first
+        Unit A-2: ON THE SCHEDULE
+          Balance 200.00, last paid on 2026-12-10
+        {notified_lines}
 
-          """,
-      }
-    },
-  )
+        APPROVED: auction on 2027-01-13, unless a payment comes in first
+
+        """,
+    }
+  })
 }
 
 test "a hold is named before an unsent notice, a closed day or a later payment" with scenarios {
-  with_holds(
-    ["A-2,north,military service"],
-    ["A-2,2026-11-01,120.00"],
-    ["A-2,2027-01-08,10.00"],
-    [],
-    () => {
-      verdict = run_command("approve site --on 2027-01-06 --unit A-2 --auction 2027-01-09")
-      expect verdict == CommandResult {
-        exit_code: 1,
-        stdout: """
-          Standing on 2027-01-06
+  site = Site {
+    unit_columns: "unit,jurisdiction,hold",
+    units: ["A-2,north,military service"],
+    charges: ["A-2,2026-11-01,120.00"],
+    payments: ["A-2,2027-01-08,10.00"],
+  }
 
-          Unit A-2: ON THE SCHEDULE
-            On hold: military service
-            Balance 120.00
-            Not counted: 1 payment or notice dated after 2027-01-06
-          {unnotified_lines}
+  with_site(site.files(), () => {
+    verdict = run_command("approve site --on 2027-01-06 --unit A-2 --auction 2027-01-09")
+    expect verdict == CommandResult {
+      exit_code: 1,
+      stdout: """
+        Standing on 2027-01-06
 
-          NOT APPROVED: auction on 2027-01-09: the unit is on hold
+        Unit A-2: ON THE SCHEDULE
+          On hold: military service
+          Balance 120.00
+          Not counted: 1 payment or notice dated after 2027-01-06
+        {unnotified_lines}
 
-          """,
-      }
-    },
-  )
+        NOT APPROVED: auction on 2027-01-09: the unit is on hold
+
+        """,
+    }
+  })
 }
 
 test "even a hold that says no is one, wherever its column is" with scenarios {
-  with_rows(
-    [],
-    ["A-1,2026-10-01,240.00"],
-    ["A-1,2026-12-10,40.00"],
-    ["A-1,2026-11-02,Preliminary notice", "A-1,2026-12-18,Notice of sale"],
-    () => {
-      write_file("site/units.csv", "Hold,unit,tenant since,jurisdiction\nno,A-1,2026-10-01,north\n")
-      verdict = run_command("approve site --on 2027-01-06 --unit a-1 --auction 2027-01-12")
-      expect verdict == CommandResult {
-        exit_code: 1,
-        stdout: """
-          Standing on 2027-01-06
+  site = Site {
+    ..notified,
+    unit_columns: "Hold,unit,tenant since,jurisdiction",
+    units: ["no,A-1,2026-10-01,north"],
+  }
 
-          Unit A-1: ON THE SCHEDULE
-            On hold: no
-          {notified_lines}
+  with_site(site.files(), () => {
+    verdict = run_command("approve site --on 2027-01-06 --unit a-1 --auction 2027-01-12")
+    expect verdict == CommandResult {
+      exit_code: 1,
+      stdout: """
+        Standing on 2027-01-06
 
-          NOT APPROVED: auction on 2027-01-12: the unit is on hold
+        Unit A-1: ON THE SCHEDULE
+          On hold: no
+          Balance 200.00, last paid on 2026-12-10
+        {notified_lines}
 
-          """,
-      }
-    },
-  )
+        NOT APPROVED: auction on 2027-01-12: the unit is on hold
+
+        """,
+    }
+  })
 }
 
 test "a plan doesn't offer a unit on hold for the sale" with scenarios {
-  with_holds(
-    ["A-1,north,bankruptcy stay", "A-2,north,dispute"],
-    ["A-1,2026-10-01,240.00", "A-2,2026-11-01,120.00"],
-    [],
-    ["A-1,2026-11-02,Preliminary notice", "A-1,2026-12-18,Notice of sale"],
-    () => {
-      expect run_command("plan site --on 2027-01-06 --auction 2027-02-17") == CommandResult {
-        stdout: """
-          Plan on 2027-01-06 for an auction on 2027-02-17
+  site = Site {
+    unit_columns: "unit,jurisdiction,hold",
+    units: ["A-1,north,bankruptcy stay", "A-2,north,dispute"],
+    charges: ["A-1,2026-10-01,240.00", "A-2,2026-11-01,120.00"],
+    notices: ["A-1,2026-11-02,Preliminary notice", "A-1,2026-12-18,Notice of sale"],
+  }
 
-          Unit A-1: NOT THAT DAY
-            On hold: bankruptcy stay
-            Balance 240.00
-            The unit is on hold
+  with_site(site.files(), () => {
+    expect run_command("plan site --on 2027-01-06 --auction 2027-02-17") == CommandResult {
+      stdout: """
+        Plan on 2027-01-06 for an auction on 2027-02-17
 
-          Unit A-2: NOT THAT DAY
-            On hold: dispute
-            Balance 120.00
-            The unit is on hold
+        Unit A-1: NOT THAT DAY
+          On hold: bankruptcy stay
+          Balance 240.00
+          The unit is on hold
 
-          0 ready, 0 needing notices, 2 not that day, 0 stopped, 0 left out
+        Unit A-2: NOT THAT DAY
+          On hold: dispute
+          Balance 120.00
+          The unit is on hold
 
-          """,
-      }
-    },
-  )
+        0 ready, 0 needing notices, 2 not that day, 0 stopped, 0 left out
+
+        """,
+    }
+  })
 }
-
-// Unless a test changes these files, A-1 owes 240.00 and may be auctioned on 2027-01-13.
-fn with_debt(scene: fn()) {
-  with_rows(
-    ["A-1,north", "A-2,north", "A-3,north"],
-    ["A-1,2026-10-01,240.00"],
-    [],
-    ["A-1,2026-11-02,Preliminary notice", "A-1,2026-12-18,Notice of sale"],
-    scene,
-  )
-}
-
-const approve_debt = "approve site --on 2027-01-06 --unit A-1 --auction 2027-01-13"
-
-const every_command: [Str] = [
-  schedule_site,
-  approve_debt,
-  "plan site --on 2027-01-06 --auction 2027-01-13",
-]
 
 test "a cell or a column's name of several lines stops every command" with scenarios {
   (file, text, line) = each(
@@ -1167,7 +1146,8 @@ test "a cell or a column's name of several lines stops every command" with scena
       3,
     ),
   )
-  with_debt(() => {
+  site = Site { ..notified, units: ["A-1,north", "A-2,north", "A-3,north"] }
+  with_site(site.files(), () => {
     write_file("site/{file}", text)
     for command in every_command {
       expect run_command(command) == bad_record(
@@ -1179,11 +1159,8 @@ test "a cell or a column's name of several lines stops every command" with scena
 }
 
 test "a holiday that's lost in a comment stops the unit" with scenarios {
-  with_debt(() => {
-    write_file(
-      "site/rules/north.txt",
-      plan_north.replace("11-26, 12-25", "01-01 # New Year, 11-26, 12-25 # Christmas"),
-    )
+  north = north_rules.replace("11-26, 12-25", "01-01 # New Year, 11-26, 12-25 # Christmas")
+  with_site(Site { ..notified, north }.files(), () => {
     expect run_command("approve site --on 2027-01-06 --unit A-1 --auction 2027-01-12")
       == CommandResult {
         exit_code: 1,
@@ -1191,7 +1168,7 @@ test "a holiday that's lost in a comment stops the unit" with scenarios {
           Standing on 2027-01-06
 
           Unit A-1: STOPPED, for lack of rules
-            Balance 240.00
+            Balance 200.00, last paid on 2026-12-10
             rules/north.txt:7: a holiday seems to be in the comment
 
           """,
@@ -1204,8 +1181,8 @@ test "a column that's nearly named right stops every command" with scenarios {
     (each("on hold", "holds", "hold\u{a0}"), "bankruptcy stay", "hold"),
     (each("tenant_since", "Tenant_Since"), "2027-01-01", "tenant since"),
   )
-  with_debt(() => {
-    write_file("site/units.csv", "unit,jurisdiction,{name}\nA-1,north,{cell}\n")
+  site = Site { ..notified, unit_columns: "unit,jurisdiction,{name}", units: ["A-1,north,{cell}"] }
+  with_site(site.files(), () => {
     for command in every_command {
       expect run_command(command) == bad_record(
         "units.csv: the column \"{name}\" seems to mean \"{meant}\", so spell it just so"
@@ -1216,7 +1193,8 @@ test "a column that's nearly named right stops every command" with scenarios {
 
 test "quotes within a line, other columns and other comments change no answer" with scenarios {
   holidays = "11-26, 12-25  # Code 10-12, Thanksgiving and Christmas"
-  with_debt(() => {
+  site = Site { ..notified, north: north_rules.replace("11-26, 12-25", holidays) }
+  with_site(site.files(), () => {
     write_file(
       "site/units.csv",
       "unit,tenant,household,customer since,jurisdiction\r\n"
@@ -1226,12 +1204,12 @@ test "quotes within a line, other columns and other comments change no answer" w
       "site/payments.csv",
       "unit,date,amount,memo\nA-1,2026-12-10,40.00,\"A-1, 2026-12-10, said \"\"more soon\"\"\"\n",
     )
-    write_file("site/rules/north.txt", plan_north.replace("11-26, 12-25", holidays))
-    expect run_command(approve_debt) == CommandResult {
+    expect run_command(approve_site) == CommandResult {
       stdout: """
         Standing on 2027-01-06
 
         Unit A-1: ON THE SCHEDULE
+          Balance 200.00, last paid on 2026-12-10
         {notified_lines.replace("11-26, 12-25", holidays)}
 
         APPROVED: auction on 2027-01-13, unless a payment comes in first
@@ -1242,37 +1220,33 @@ test "quotes within a line, other columns and other comments change no answer" w
 }
 
 test "a hold doesn't hide a stop in a plan" with scenarios {
-  with_rows(
-    [],
-    ["A-1,2026-10-01,240.00", "A-2,2026-11-01,120.00"],
-    [],
-    ["A-1,2026-11-02,Preliminary notice", "A-1,2026-12-18,Notice of sale"],
-    () => {
-      write_file(
-        "site/units.csv",
-        "unit,jurisdiction,hold,hold date\n"
-          + "A-2,north,bankruptcy stay,2026-12-20\nA-1,north,dispute,2027-01-04\n",
-      )
-      write_file("site/rules/north.txt", "{plan_north}\nholidays 2029: 01-01\n")
-      expect run_command("plan site --on 2027-01-06 --auction 2029-01-10") == CommandResult {
-        exit_code: 1,
-        stdout: """
-          Plan on 2027-01-06 for an auction on 2029-01-10
+  site = Site {
+    unit_columns: "unit,jurisdiction,hold,hold date",
+    units: ["A-2,north,bankruptcy stay,2026-12-20", "A-1,north,dispute,2027-01-04"],
+    charges: ["A-1,2026-10-01,240.00", "A-2,2026-11-01,120.00"],
+    notices: ["A-1,2026-11-02,Preliminary notice", "A-1,2026-12-18,Notice of sale"],
+    north: "{north_rules}\nholidays 2029: 01-01\n",
+  }
 
-          Unit A-1: NOT THAT DAY
-            On hold: dispute
-            Balance 240.00
-            The unit is on hold
+  with_site(site.files(), () => {
+    expect run_command("plan site --on 2027-01-06 --auction 2029-01-10") == CommandResult {
+      exit_code: 1,
+      stdout: """
+        Plan on 2027-01-06 for an auction on 2029-01-10
 
-          Unit A-2: STOPPED, for lack of rules
-            On hold: bankruptcy stay
-            Balance 120.00
-            rules/north.txt: no rule for "holidays 2028"
+        Unit A-1: NOT THAT DAY
+          On hold: dispute
+          Balance 240.00
+          The unit is on hold
 
-          0 ready, 0 needing notices, 1 not that day, 1 stopped, 0 left out
+        Unit A-2: STOPPED, for lack of rules
+          On hold: bankruptcy stay
+          Balance 120.00
+          rules/north.txt: no rule for "holidays 2028"
 
-          """,
-      }
-    },
-  )
+        0 ready, 0 needing notices, 1 not that day, 1 stopped, 0 left out
+
+        """,
+    }
+  })
 }
