@@ -1,6 +1,5 @@
 // These tests run the real main on a simulated machine, with a facility's folder at site/.
-import server/scenarios { CommandResult, read_file, run_command, start_command, write_file }
-import ./model { Case, ModelDay, date }
+import server/scenarios { CommandResult, run_command, start_command, write_file }
 
 // Each file is a path within the folder, and its text.
 pub fn write_site(files: [(Text, Text)]) {
@@ -18,9 +17,8 @@ pub fn with_site(files: [(Text, Text)], scene: fn()) {
 
 const example_records = embed "../example/"
 const example_rules = embed "../example/rules/"
-const example_output: [u8] = embed "../test/example.out"
 
-fn example_files() -> List<(Text, Text)> {
+pub fn example_files() -> List<(Text, Text)> {
   example_records.map(((name, bytes)) => (Text(name), bytes.utf8_lossy()))
     + example_rules.map(((name, bytes)) => ("rules/{name}", bytes.utf8_lossy()))
 }
@@ -77,7 +75,7 @@ pub const notified = Site {
 }
 
 pub const schedule_site = "schedule site --on 2027-01-06"
-const approve_site = "approve site --on 2027-01-06 --unit A-1 --auction 2027-01-13"
+pub const approve_site = "approve site --on 2027-01-06 --unit A-1 --auction 2027-01-13"
 const plan_site = "plan site --on 2027-01-06 --auction 2027-01-13"
 const every_command: [Str] = [schedule_site, approve_site, plan_site]
 
@@ -98,34 +96,12 @@ pub const notified_lines = """
         rules/north.txt:5: notice 2: Notice of sale, wait 15 business days
   """
 
-fn schedule_of(unit: Str, today: Str = "2027-01-06") -> CommandResult {
+pub fn schedule_of(unit: Str, today: Str = "2027-01-06") -> CommandResult {
   run_command("schedule site --on {today} --unit {unit}")
 }
 
-fn last_line(result: CommandResult) -> (Int, Text) {
+pub fn last_line(result: CommandResult) -> (Int, Text) {
   (result.exit_code, result.stdout.lines().last() else "")
-}
-
-test "every unit is reported, though one has no rules" with scenarios {
-  with_site(example_files(), () => {
-    expect run_command("schedule site --on 2027-01-06")
-      == CommandResult { exit_code: 1, stdout: example_output.utf8_lossy() }
-  })
-}
-
-test "one unit can be asked for" with scenarios {
-  with_site(example_files(), () => {
-    expect schedule_of("b-202") == CommandResult {
-      stdout: """
-        Standing on 2027-01-06
-
-        Unit B-202: paid up
-          Balance 0.00, last paid on 2026-12-03
-              rules/southport.txt:2: minimum owed: 50.00  # Code 12.1
-
-        """,
-    }
-  })
 }
 
 test "each way of lacking rules stops the unit, and says what's lacking" with scenarios {
@@ -187,36 +163,6 @@ test "no command goes on without one of the four files" with scenarios {
   })
 }
 
-fn approval_of(unit: Str, auction: Str) -> (Int, Text) {
-  last_line(run_command("approve site --on 2027-01-06 --unit {unit} --auction {auction}"))
-}
-
-test "only an approved auction exits with 0" with scenarios {
-  with_site(example_files(), () => {
-    expect approval_of("A-101", "2027-01-13")
-      == (0, "APPROVED: auction on 2027-01-13, unless a payment comes in first")
-    expect approval_of("A-101", "2027-01-12")
-      == (1, "NOT APPROVED: auction on 2027-01-12: the earliest date is 2027-01-13")
-    expect approval_of("A-101", "2027-01-17")
-      == (1, "      rules/northland.txt:7: closed weekdays: saturday, sunday  # s. 1")
-    expect approval_of("A-101", "2027-01-18")
-      == (1, "      rules/northland.txt:9: holidays 2027: 01-01, 01-18, 05-31, 11-25, 12-24")
-    expect approval_of("A-102", "2027-06-01")
-      == (1, "NOT APPROVED: auction on 2027-06-01: the unit isn't on the schedule")
-    expect approval_of("B-201", "2027-06-01")
-      == (1, "NOT APPROVED: auction on 2027-06-01: \"Default notice\" still has to be sent")
-    expect approval_of("C-301", "2027-06-01") == (1, "  rules/eastvale.txt: no such file or folder")
-
-    write_file("site/payments.csv", "unit,date,amount\nA-101,2027-01-08,480.00")
-    expect approval_of("A-101", "2027-01-13")
-      == (
-        1,
-        "NOT APPROVED: auction on 2027-01-13: a payment or notice is dated 2027-01-08, after "
-          + "2027-01-06. Ask again with --on 2027-01-08",
-      )
-  })
-}
-
 test "an option that's given twice is refused, so no answer is taken for another's" with scenarios {
   (command, option) = each(
     ("approve site --unit B-201 --unit A-101 --auction 2027-01-13", "--unit"),
@@ -239,98 +185,12 @@ test "a reader that goes away ends the tool with 141" with scenarios {
   })
 }
 
-// A hold cuts most answers short, so only the tests that are about holds keep them.
-
-test "all that schedule and approve print matches a model" (drawn: Case, delay: ModelDay)
-    with scenarios {
-  set_time_limit(120s)
-  case = drawn.without_holds()
-  with_site(case.files(), () => {
-    for today in 0..=70 by 5 {
-      printed = run_command("schedule site --on {date(today)}")
-      expect (printed.exit_code, printed.stdout) == case.schedule(today)
-
-      auction = today + delay
-      for unit in case.units() {
-        verdict = run_command(
-          "approve site --on {date(today)} --unit {unit.name} --auction {date(auction)}"
-        )
-        expect (verdict.exit_code, verdict.stdout) == unit.approve(today, auction)
-      }
-    }
-  })
-}
-
-// The next two tests use the model only for its files and its closed days, so they don't share
-// its reading of the rules.
-
-// Returns the date that follows `lead` in the first line that has it.
-fn date_after(lead: Str, printed: Str) -> Text? { (try printed.cut_text(lead).1).first_bytes(10) }
-
-test "a manager who follows the schedule gets the auction that it offered, and none sooner" (
-  drawn: Case,
-) with scenarios {
-  set_time_limit(120s)
-  case = drawn.without_holds()
-  with_site(case.files(), () => {
-    write_file("site/notices.csv", "unit,date,notice\n")
-
-    // Every charge and payment is dated by day 30.
-    printed = run_command("schedule site --on {date(30)} --unit U0").stdout
-    auction = date_after("Earliest auction: ", printed) else return
-    for line in printed.lines() {
-      (name, some(rest)) = line.trim().cut_text(": SEND on ") else continue
-      expect run_command("approve site --on {rest[..10]} --unit U0 --auction {auction}").exit_code
-        == 1
-
-      write_file(
-        "site/notices.csv",
-        "{read_file("site/notices.csv") else ""}U0,{rest[..10]},{name}\n",
-      )
-      again = run_command("schedule site --on {rest[..10]} --unit U0").stdout
-      expect date_after("Earliest auction: ", again) == auction
-    }
-
-    for day in 30..90 {
-      verdict = run_command("approve site --on {date(day)} --unit U0 --auction {date(day)}")
-      expect (verdict.exit_code == 0) == (date(day) == auction)
-      if date(day) == auction { return }
-    }
-
-    expect false
-  })
-}
-
-test "closed days that aren't quoted make no difference to a unit" (case: Case) with scenarios {
-  set_time_limit(120s)
-  with_site([], () => {
-    for today in 0..=70 by 7 {
-      write_site(case.files())
-      printed = run_command("schedule site --on {date(today)} --unit U0")
-      if printed.exit_code != 0 { continue }
-
-      for file in ["rules/place0.txt", "rules/place1.txt"] {
-        var quoted_only = ""
-        for line in (read_file("site/{file}") else "").lines() {
-          is_closing = line.starts_with("closed") or line.starts_with("holidays")
-          is_kept = not is_closing or printed.stdout.contains(line)
-          quoted_only.add(if is_kept { "{line}\n" } else { "{line.cut(':').0}: none\n" })
-        }
-
-        write_file("site/{file}", quoted_only)
-      }
-
-      expect run_command("schedule site --on {date(today)} --unit U0") == printed
-    }
-  })
-}
-
 fn bad_record(message: Str) -> CommandResult {
   CommandResult { exit_code: 2, stderr: "liens: {message}\n" }
 }
 
 // What `approve_site` prints for `notified`. `not_counted` is the line about any later records.
-fn notified_report(verdict: Str, not_counted: Str = "") -> Text {
+pub fn notified_report(verdict: Str, not_counted: Str = "") -> Text {
   """
     Standing on 2027-01-06
 
@@ -386,46 +246,6 @@ test "a first day's row, a later charge, a 0.00 and another unit block nothing" 
     expect run_command(approve_site) == CommandResult {
       stdout: notified_report("APPROVED: auction on 2027-01-13, unless a payment comes in first"),
     }
-  })
-}
-
-test "a payment with the wrong year stops the auction" with scenarios {
-  with_site(example_files(), () => {
-    payments = "unit,date,amount\nA-101,2026-12-10,40.00\nA-101,2027-12-28,440.00\n"
-    write_file("site/payments.csv", payments)
-    expect approval_of("A-101", "2027-01-13")
-      == (
-        1,
-        "NOT APPROVED: auction on 2027-01-13: a payment or notice is dated 2027-12-28, after the "
-          + "auction. Check its date",
-      )
-  })
-}
-
-const two_not_counted = "  Not counted: 2 payments or notices dated after 2027-01-06\n"
-
-test "the latest record after the auction is the one that's named" with scenarios {
-  site = Site {
-    ..notified,
-    payments: notified.payments + ["A-1,2027-12-28,200.00"],
-    notices: notified.notices + ["A-1,2027-01-14,Notice of sale"],
-  }
-
-  with_site(site.files(), () => {
-    verdict = "NOT APPROVED: auction on 2027-01-13: a payment or notice is dated 2027-12-28, after "
-      + "the auction. Check its date"
-    expect run_command(approve_site)
-      == CommandResult { exit_code: 1, stdout: notified_report(verdict, two_not_counted) }
-  })
-}
-
-test "a record up to the day of the auction is named before one after it" with scenarios {
-  payments = notified.payments + ["A-1,2027-12-28,190.00", "A-1,2027-01-13,10.00"]
-  with_site(Site { ..notified, payments }.files(), () => {
-    verdict = "NOT APPROVED: auction on 2027-01-13: a payment or notice is dated 2027-01-13, after "
-      + "2027-01-06. Ask again with --on 2027-01-13"
-    expect run_command(approve_site)
-      == CommandResult { exit_code: 1, stdout: notified_report(verdict, two_not_counted) }
   })
 }
 
