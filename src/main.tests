@@ -77,7 +77,7 @@ pub const notified = Site {
 
 pub const schedule_site = "schedule site --on 2027-01-06"
 pub const approve_site = "approve site --on 2027-01-06 --unit A-1 --auction 2027-01-13"
-const plan_site = "plan site --on 2027-01-06 --auction 2027-01-13"
+pub const plan_site = "plan site --on 2027-01-06 --auction 2027-01-13"
 pub const every_command: [Str] = [schedule_site, approve_site, plan_site]
 
 // What's printed after the balance of `notified`'s unit.

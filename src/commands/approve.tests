@@ -1,7 +1,7 @@
 // The `approve` command. schedule.tests compares it with the model, and follows a schedule to it.
 import server/scenarios { CommandResult, run_command, write_file }
 import ../main {
-  Site, approve_site, example_files, last_line, notified, notified_report, with_site,
+  Site, approve_site, example_files, last_line, north_rules, notified, notified_report, with_site,
 }
 
 fn approval_of(unit: Str, auction: Str) -> (Int, Text) {
@@ -31,6 +31,73 @@ test "only an approved auction exits with 0" with scenarios {
         "NOT APPROVED: auction on 2027-01-13: a payment or notice is dated 2027-01-08, after "
           + "2027-01-06. Ask again with --on 2027-01-08",
       )
+  })
+}
+
+test "a closed day is refused with the rule that closes it" with scenarios {
+  with_site(notified.files(), () => {
+    verdict = "NOT APPROVED: auction on 2027-01-18: that isn't a business day\n"
+      + "      rules/north.txt:8: holidays 2027: 01-01, 01-18, 02-15"
+    expect run_command("approve site --on 2027-01-06 --unit A-1 --auction 2027-01-18")
+      == CommandResult { exit_code: 1, stdout: notified_report(verdict) }
+  })
+}
+
+test "a payment that restarts everything takes the unit off the schedule" with scenarios {
+  north = north_rules.replace("continues", "restarts everything")
+  with_site(Site { ..notified, north }.files(), () => {
+    expect run_command(approve_site) == CommandResult {
+      exit_code: 1,
+      stdout: """
+        Standing on 2027-01-06
+
+        Unit A-1: doesn't qualify yet
+          Balance 200.00, last paid on 2026-12-10
+          Unless more is paid, qualifies on 2027-01-10: the payment on 2026-12-10 restarted the process
+              rules/north.txt:1: minimum owed: 100.00
+              rules/north.txt:2: overdue for: 30 days
+              rules/north.txt:3: partial payment: restarts everything
+
+        NOT APPROVED: auction on 2027-01-13: the unit isn't on the schedule
+
+        """,
+    }
+  })
+}
+
+test "a payment that restarts the notices cancels one of the same day" with scenarios {
+  site = Site {
+    ..notified,
+    notices: ["A-1,2026-12-10,Preliminary notice"],
+    north: north_rules.replace("continues", "restarts notices"),
+  }
+
+  with_site(site.files(), () => {
+    verdict = run_command("approve site --on 2027-01-06 --unit A-1 --auction 2027-03-02")
+    expect verdict == CommandResult {
+      exit_code: 1,
+      stdout: """
+        Standing on 2027-01-06
+
+        Unit A-1: ON THE SCHEDULE
+          Balance 200.00, last paid on 2026-12-10
+          Notices count from 2026-12-11: the payment on 2026-12-10 restarted the process
+              rules/north.txt:1: minimum owed: 100.00
+              rules/north.txt:2: overdue for: 30 days
+              rules/north.txt:3: partial payment: restarts notices
+          Preliminary notice: SEND on 2027-01-06, wait through 2027-01-20
+            The one sent on 2026-12-10 doesn't count, since it came before 2026-12-11
+              rules/north.txt:4: notice 1: Preliminary notice, wait 14 days
+          Notice of sale: SEND on 2027-01-21, wait through 2027-02-11
+              rules/north.txt:5: notice 2: Notice of sale, wait 15 business days
+              rules/north.txt:6: closed weekdays: saturday, sunday
+          Earliest auction: 2027-02-12, if the notices are sent on those dates
+              rules/north.txt:5: notice 2: Notice of sale, wait 15 business days
+
+        NOT APPROVED: auction on 2027-03-02: "Preliminary notice" still has to be sent
+
+        """,
+    }
   })
 }
 

@@ -2,7 +2,7 @@
 import server/scenarios { CommandResult, run_command, write_file }
 import ../main {
   Site, approve_site, every_command, example_files, north_rules, notified, notified_lines,
-  notified_report, schedule_site, with_site,
+  notified_report, plan_site, schedule_site, with_site,
 }
 
 fn bad_record(message: Str) -> CommandResult {
@@ -168,6 +168,28 @@ test "a cell or a column's name of several lines stops every command" with scena
   })
 }
 
+test "a line break is reported before an earlier row's unknown unit" with scenarios {
+  with_site(notified.files(), () => {
+    write_file(
+      "site/payments.csv",
+      "unit,date,amount,memo\nA-9,2026-12-10,40.00,cash\nA-1,2027-01-05,200.00,\"paid at\nthe gate\"\n",
+    )
+    expect run_command(schedule_site) == bad_record(
+      "payments.csv: a cell has a line break, on line 3. Check for stray quotes, and keep each "
+        + "cell on one line"
+    )
+  })
+}
+
+test "a payment on the header's line stops the run" with scenarios {
+  with_site(notified.files(), () => {
+    write_file("site/payments.csv", "unit,date,amount,memoA-1,2027-01-05,240.00,cash\n")
+    expect run_command(approve_site) == bad_record(
+      "payments.csv: a column's name ends in a date, so a row seems to be on the header's line"
+    )
+  })
+}
+
 test "a column that's nearly named right stops every command" with scenarios {
   (name, cell, meant) = each(
     (each("on hold", "holds", "hold\u{a0}"), "bankruptcy stay", "hold"),
@@ -205,6 +227,37 @@ test "quotes within a line, other columns and other comments change no answer" w
         {notified_lines.replace("11-26, 12-25", holidays)}
 
         APPROVED: auction on 2027-01-13, unless a payment comes in first
+
+        """,
+    }
+  })
+}
+
+test "one file's columns and header checks mean nothing in another" with scenarios {
+  site = Site {
+    ..notified,
+    unit_columns: "unit,jurisdiction,date,checked 2027-01-04",
+    units: ["A-1,north,soon,yes"],
+  }
+
+  with_site(site.files(), () => {
+    write_file(
+      "site/charges.csv",
+      "unit,date,amount,hold,tenant since\nA-1,2026-10-01,240.00,yes,2027-01-01\n",
+    )
+    write_file(
+      "site/payments.csv",
+      "unit,date,amount,jurisdiction,on hold,tenant_since\n"
+        + "A-1,2026-12-10,40.00,south,yes,2027-01-01\n",
+    )
+    expect run_command(plan_site) == CommandResult {
+      stdout: """
+        Plan on 2027-01-06 for an auction on 2027-01-13
+
+        Unit A-1: READY
+          Balance 200.00, last paid on 2026-12-10
+
+        1 ready, 0 needing notices, 0 not that day, 0 stopped, 0 left out
 
         """,
     }

@@ -1,7 +1,7 @@
 // The `schedule` command. A hold cuts most of `approve`'s answers short, so the generated cases
 // that it's asked about here have none.
 import server/scenarios { CommandResult, read_file, run_command, write_file }
-import ../main { example_files, schedule_of, with_site, write_site }
+import ../main { Site, example_files, schedule_of, schedule_site, with_site, write_site }
 import ../model { Case, ModelDay, date }
 
 const example_output: [u8] = embed "../../test/example.out"
@@ -22,6 +22,40 @@ test "one unit can be asked for" with scenarios {
         Unit B-202: paid up
           Balance 0.00, last paid on 2026-12-03
               rules/southport.txt:2: minimum owed: 50.00  # Code 12.1
+
+        """,
+    }
+  })
+}
+
+test "a tenant who came off the schedule and qualifies again gets each notice anew" with scenarios {
+  site = Site {
+    units: ["A-1,north"],
+    charges: ["A-1,2026-10-01,120.00", "A-1,2026-12-01,120.00"],
+    payments: ["A-1,2026-11-20,120.00"],
+    notices: ["A-1,2026-11-02,Preliminary notice", "A-1,2026-11-17,Notice of sale"],
+  }
+
+  with_site(site.files(), () => {
+    expect run_command(schedule_site) == CommandResult {
+      stdout: """
+        Standing on 2027-01-06
+
+        Unit A-1: ON THE SCHEDULE
+          Balance 120.00, last paid on 2026-11-20
+          Notices count from 2027-01-01: 100.00 or more unpaid since 2026-12-01
+              rules/north.txt:1: minimum owed: 100.00
+              rules/north.txt:2: overdue for: 30 days
+              rules/north.txt:3: partial payment: continues
+          Preliminary notice: SEND on 2027-01-06, wait through 2027-01-20
+            The one sent on 2026-11-02 doesn't count, since it came before 2027-01-01
+              rules/north.txt:4: notice 1: Preliminary notice, wait 14 days
+          Notice of sale: SEND on 2027-01-21, wait through 2027-02-11
+            The one sent on 2026-11-17 doesn't count, since it came before 2027-01-21
+              rules/north.txt:5: notice 2: Notice of sale, wait 15 business days
+              rules/north.txt:6: closed weekdays: saturday, sunday
+          Earliest auction: 2027-02-12, if the notices are sent on those dates
+              rules/north.txt:5: notice 2: Notice of sale, wait 15 business days
 
         """,
     }

@@ -1,6 +1,8 @@
 // Units that are stopped for lack of rules.
 import server/scenarios { CommandResult, run_command, write_file }
-import ../main { Site, example_files, last_line, north_rules, notified, schedule_of, with_site }
+import ../main {
+  Site, example_files, last_line, north_rules, notified, schedule_of, schedule_site, with_site,
+}
 
 test "each way of lacking rules stops the unit, and says what's lacking" with scenarios {
   with_site(example_files(), () => {
@@ -19,6 +21,47 @@ test "each way of lacking rules stops the unit, and says what's lacking" with sc
     expect last_line(schedule_of("C-301")) == (1, "  rules/eastvale.txt:2: expected RULE: VALUE")
     write_file("site/rules/eastvale.txt", concat(["# Act ", [0xa7], " 3"]))
     expect last_line(schedule_of("C-301")) == (1, "  rules/eastvale.txt: it isn't UTF-8 text")
+  })
+}
+
+test "each stopped unit gets all of its own reasons, even if it's paid up" with scenarios {
+  site = Site {
+    ..notified,
+    units: ["A-1,north", "B-1,south", "C-1,"],
+    notices: ["A-1,2026-11-02,Preliminary notice", "A-1,2026-12-18,Notice of sael"],
+  }
+
+  with_site(site.files(), () => {
+    write_file(
+      "site/rules/south.txt",
+      """
+        minimum owed: 50.00
+        overdue for: 10 days
+        notice 1: Default notice, wait 10 days
+        closed weekdays: sunday
+
+        """,
+    )
+    expect run_command(schedule_site) == CommandResult {
+      exit_code: 1,
+      stdout: """
+        Standing on 2027-01-06
+
+        Unit A-1: STOPPED, for lack of rules
+          Balance 200.00, last paid on 2026-12-10
+          rules/north.txt: no rule for "Notice of sael", sent on 2026-12-18
+
+        Unit B-1: STOPPED, for lack of rules
+          Balance 0.00
+          rules/south.txt: no rule for "partial payment"
+          rules/south.txt: no rule for "holidays"
+
+        Unit C-1: STOPPED, for lack of rules
+          Balance 0.00
+          units.csv gives this unit no jurisdiction
+
+        """,
+    }
   })
 }
 
