@@ -1,12 +1,12 @@
 // Decides whether an auction may be held on a date that the manager proposes.
 import ./calendar { CalendarGap, Day, last_day, more_time_is_enough }
 import ./eligibility { may_start, owes_enough, start_holds, would_qualify }
-import ./records { Unit }
 import ./rules { Rules }
 import ./schedule {
   is_latest_sending, is_permitted, is_waited_out, known_plan_stands, sent_step_is_done,
 }
 import ./standing { Standing, UnknownNotice, assess, is_covered, is_standing, names_every_notice }
+import ./unit { Unit, has_record_between, last_record_between }
 
 pub type Refusal =
   | on_hold
@@ -22,11 +22,6 @@ pub type Refusal =
 
 // The auction is approved if `refusal` is none.
 pub data Decision { standing: Standing, refusal: Refusal? }
-
-pub spec fn has_record_between(unit: Unit, after: Int, through: Int) -> Bool {
-  (any paid in unit.account.payments { after < paid.day <= through })
-    or any sending in unit.notices { after < sending.day <= through }
-}
 
 pub fn decide(unit: Unit, rules: Rules, today: Day, auction: Day) -> Decision {
   // Without this, the next claim would let it refuse everything.
@@ -150,20 +145,6 @@ fn refusal_of(unit: Unit, rules: Rules, standing: Standing, today: Day, auction:
   if not rules.calendar.is_open(auction) { return :closed_day }
   if last_record_between(unit, today, auction) is some(day) { return :later_record(day) }
   :record_after_auction(try last_record_between(unit, auction, last_day))
-}
-
-pub fn last_record_between(unit: Unit, after: Day, through: Day) -> Day? {
-  claim (result is not none) == has_record_between(unit, after, through)
-
-  claim if result is some(last) { has_record_between(unit, last - 1, last) }
-
-  // Asking again on that day leaves nothing out.
-  claim if result is some(last) {
-    after < last <= through and not has_record_between(unit, last, through)
-  }
-
-  days = unit.account.payments.map(paid => paid.day) + unit.notices.map(sending => sending.day)
-  days.filter(day => after < day <= through).max()
 }
 
 // Without a hold, a permitted process whose notices are all on file isn't refused, whenever it

@@ -1,8 +1,9 @@
 // Reads the folder that holds a facility's records and rules.
 import io
-import ./records { Files, Unit }
+import ./records { Files }
 import ./report { rules_file }
 import ./rules { Rules }
+import ./unit { Unit }
 
 // A jurisdiction's rules, or the reasons that there are none to go by.
 pub type Law = known(Rules) | unknown(List<Text>)

@@ -3,9 +3,9 @@ import time
 import ./account { Account, Entry }
 import ./calendar { Day }
 import ./money { Money }
-import ./records { Unit }
 import ./rules { NoticeName }
 import ./schedule { Sending }
+import ./unit { Unit }
 
 pub fn on(date: Str) -> Day {
   (time.Date.parse(date) else panic("not a date")).day_number()

@@ -7,11 +7,12 @@ import unicode
 import ./approval
 import ./calendar { CalendarGap, Day }
 import ./facility { Law }
-import ./records { BadRecord, Unit }
+import ./records { BadRecord }
 import ./report
 import ./rules { Rules }
 import ./sale
 import ./standing { UnknownNotice }
+import ./unit { Unit }
 
 // Schedules lien notices for overdue storage units, by the rules that you supply. FOLDER holds
 // units.csv, charges.csv, payments.csv, notices.csv and rules/JURISDICTION.txt.

@@ -8,22 +8,7 @@ import ./calendar { Day, date_of }
 import ./money { Money, has_three_decimals }
 import ./rules { NoticeName }
 import ./schedule { Sending }
-
-pub data Unit {
-  name: Text,
-  jurisdiction: Text,
-  tenant_since: Day? = none,  // the present tenant's first day, if units.csv gives it
-  hold: Text? = none,         // the reason, if the unit is on hold
-  account: Account = Account {},
-  notices: List<Sending> = [],
-}
-
-spec fn Unit.has_no_former_record(self) -> Bool {
-  first = @tenant_since else return true
-  (every charge in @account.charges { charge.day >= first })
-    and (every paid in @account.payments { paid.day >= first })
-    and every sending in @notices { sending.day >= first }
-}
+import ./unit { Unit }
 
 // The text of each file.
 pub data Files { units: Text, charges: Text, payments: Text, notices: Text }

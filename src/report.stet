@@ -3,11 +3,11 @@ import printf
 import ./approval { Decision, decide }
 import ./calendar { CalendarGap, Day, Wait, date_of, first_day, last_day, weekday_of }
 import ./eligibility { Start }
-import ./records { Unit }
 import ./rules { Rules, Source }
 import ./sale { Deadlines, Obstacle, Outlook, outlook }
 import ./schedule { Schedule }
 import ./standing { Standing, UnknownNotice, is_standing }
+import ./unit { Unit }
 
 pub fn rules_file(jurisdiction: Str) -> Text { "rules/{jurisdiction}.txt" }
 

@@ -1,13 +1,13 @@
 // Plans for an auction whose day is already fixed, supposing that nothing more is paid.
-import ./approval { decide, finished_process_is_approved, has_record_between, last_record_between }
+import ./approval { decide, finished_process_is_approved }
 import ./calendar { CalendarGap, Day, last_day, more_time_is_enough }
 import ./eligibility { has_minimum_balance, may_start, start_holds }
-import ./records { Unit }
 import ./rules { Rules }
 import ./schedule {
   Schedule, Sending, is_known_plan, is_latest_sending, is_permitted, no_step_is_sooner, plan,
 }
 import ./standing { Standing, UnknownNotice, assess, is_standing, names_every_notice }
+import ./unit { Unit, has_record_between, last_record_between }
 
 pub type Obstacle =
   | later_record(Day)  // the latest payment or notice, which is dated after today

@@ -4,11 +4,11 @@ import ./eligibility {
   Start, can_find_start, eligibility_on, has_minimum_balance, has_started, may_start, owes_enough,
   will_start,
 }
-import ./records { Unit }
 import ./rules { Rules }
 import ./schedule {
   Schedule, Sending, is_known_plan, is_permitted, is_waited_out, known_plan_stands, plan,
 }
+import ./unit { Unit }
 
 pub type Standing = below_minimum | too_recent(Start) | scheduled(Start, Schedule)
 
