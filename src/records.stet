@@ -6,6 +6,7 @@ import unicode
 import ./account { Account, Entry }
 import ./calendar { Day, date_of }
 import ./money { Money, has_three_decimals }
+import ./records/line_breaks
 import ./rules { NoticeName }
 import ./schedule { Sending }
 import ./unit { Unit }
@@ -152,7 +153,7 @@ fn each_row<Row: csv.Csv + Owned>(
   handle: fn(Row, csv.Reader) fails BadRow | csv.RecordError,
 ) {
   {
-    check_one_line_per_row(file, text)
+    if line_breaks.first_problem(text) is some(message) { fail BadRecord { file, message } }
 
     var reader = csv.named_reader(text, ',')
     typed_names = reader.names
@@ -223,44 +224,6 @@ fn seems_to_mean(name: Str, column: Str) -> Bool {
 
 fn has_word(name: Str, word: Str) -> Bool {
   name.bytes.split_where(byte => not byte.is_letter()).any(run => run.equals_no_case_ascii(word))
-}
-
-// Where a byte leaves its cell. After a closing quote, another one makes the pair that stands for
-// a quote.
-type Place = cell_start | plain | quoted | after_quote
-
-table place_after(place: Place, byte: u8) -> Place {
-  :quoted                     | '"'         => :after_quote
-  :quoted                     | _           => :quoted
-  :cell_start or :after_quote | '"'         => :quoted
-  _                           | ',' or '\n' => :cell_start
-  _                           | _           => :plain
-}
-
-// Stray quotes, such as ditto marks, make one cell of all the rows between them, and nothing tells
-// that from an address. This looks at the text itself, since such a row may not be valid CSV.
-fn check_one_line_per_row(file: Str, text: Str) {
-  bytes = text.trim_prefix("\u{feff}").bytes
-  var line = 1, place = Place.cell_start
-  for at, byte in bytes {
-    if place == :quoted and byte is '\n' | '\r' {
-      fail broken_row(file, "a cell has a line break", line)
-    }
-
-    if byte == '\r' and bytes.get(at + 1) != '\n' {
-      fail broken_row(file, "a CR isn't followed by an LF", line)
-    }
-
-    if byte == '\n' { line += 1 }
-    place = place_after(place, byte)
-  }
-}
-
-fn broken_row(file: Str, problem: Str, line: Int) -> BadRecord {
-  BadRecord {
-    file,
-    message: "{problem}, on line {line}. Check for stray quotes, and keep each cell on one line",
-  }
 }
 
 fn is_date(text: Str) -> Bool { time.Date.parse(text) is not none }
