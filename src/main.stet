@@ -7,7 +7,7 @@ import unicode
 import ./approval
 import ./calendar { CalendarGap, Day }
 import ./facility { Law }
-import ./records { BadRecord }
+import ./records/rows { BadRecord }
 import ./report
 import ./rules { Rules }
 import ./sale

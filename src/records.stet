@@ -6,15 +6,14 @@ import unicode
 import ./account { Account, Entry }
 import ./calendar { Day, date_of }
 import ./money { Money, has_three_decimals }
-import ./records/line_breaks
+import ./records/layout { Layout, OptionalColumn }
+import ./records/rows { BadRow, each_row }
 import ./rules { NoticeName }
 import ./schedule { Sending }
 import ./unit { Unit }
 
 // The text of each file.
 pub data Files { units: Text, charges: Text, payments: Text, notices: Text }
-
-pub data BadRecord { file: Text, message: Text }
 
 data UnitRow { unit: Text, jurisdiction: Text, tenant_since: time.Date?, hold: Text? }
 data AmountRow { unit: Text, date: time.Date, amount: Text }
@@ -26,9 +25,29 @@ AmountRow is csv.Csv
 AmountCell is csv.Csv
 NoticeRow is csv.Csv
 
-const optional_columns: [Str] = ["hold", "tenant since"]
+const units_layout = Layout {
+  file: "units.csv",
+  columns: ["unit", "jurisdiction"],
+  optional_columns: [
+    OptionalColumn { name: "hold", near_names: ["hold", "holds"] },
+    OptionalColumn { name: "tenant since", near_names: ["tenant since"] },
+  ],
+  is_dated: false,
+}
 
-type BadRow { message: Text }
+const charges_layout = Layout {
+  file: "charges.csv",
+  columns: ["unit", "date", "amount"],
+  is_dated: true,
+}
+
+const payments_layout = Layout { ..charges_layout, file: "payments.csv" }
+
+const notices_layout = Layout {
+  file: "notices.csv",
+  columns: ["unit", "date", "notice"],
+  is_dated: true,
+}
 
 // The units, by `unicode.name_key`.
 type Units = Map<Text, Unit>
@@ -45,7 +64,7 @@ pub fn parse(files: Files) -> List<Unit> {
   }
 
   var units = Map<Text, Unit>()
-  each_row<UnitRow>("units.csv", files.units, (row, _) => {
+  each_row<UnitRow>(units_layout, files.units, (row, _) => {
     // A unit starts with no records, and each of the other files keeps this true.
     invariant has_no_former_records(units)
 
@@ -65,18 +84,18 @@ pub fn parse(files: Files) -> List<Unit> {
   })
 
   each_entry(
-    "charges.csv",
+    charges_layout,
     files.charges,
     edit units,
     (edit account, entry) => account.charges.push(entry),
   )
   each_entry(
-    "payments.csv",
+    payments_layout,
     files.payments,
     edit units,
     (edit account, entry) => account.payments.push(entry),
   )
-  each_row<NoticeRow>("notices.csv", files.notices, (row, _) => {
+  each_row<NoticeRow>(notices_layout, files.notices, (row, _) => {
     invariant has_no_former_records(units)
 
     edit unit = units.get(unicode.name_key(row.unit)) else fail unknown_unit(row.unit)
@@ -100,12 +119,12 @@ fn day_in_tenancy(unit: Unit, date: time.Date) -> Day {
 }
 
 // It's inline so that the proof of `parse` can see what `add` does.
-inline fn each_entry(file: Str, text: Str, edit units: Units, add: fn(edit Account, Entry)) {
+inline fn each_entry(layout: Layout, text: Str, edit units: Units, add: fn(edit Account, Entry)) {
   proved require has_no_former_records(units)
 
   // If the whole file can be added up, so can any part of an account.
   var total: Money = 0
-  each_row<AmountRow>(file, text, (row, reader) => {
+  each_row<AmountRow>(layout, text, (row, reader) => {
     invariant has_no_former_records(units)
 
     edit unit = units.get(unicode.name_key(row.unit)) else fail unknown_unit(row.unit)
@@ -146,84 +165,3 @@ fn ignored_cell_after_amount(reader: csv.Reader) -> Str? {
 }
 
 fn is_digits(text: Str) -> Bool { text.bytes.all(byte => byte.is_digit()) }
-
-fn each_row<Row: csv.Csv + Owned>(
-  file: Str,
-  text: Str,
-  handle: fn(Row, csv.Reader) fails BadRow | csv.RecordError,
-) {
-  {
-    if line_breaks.first_problem(text) is some(message) { fail BadRecord { file, message } }
-
-    var reader = csv.named_reader(text, ',')
-    typed_names = reader.names
-    reader.rename_columns(name => name.trim().lower_ascii())
-
-    // Without this, a file with one row and no header would pass as having no rows.
-    columns = csv.column_names<Row>().filter(column => not optional_columns.has(column))
-    if not columns.all(column => reader.names.has(column)) {
-      fail BadRecord {
-        file,
-        message: "the first line has to name the columns {columns.join(", ")}",
-      }
-    }
-
-    if columns.has("jurisdiction")
-        and misnamed_column(typed_names, reader.names) is some((typed, meant)) {
-      fail BadRecord {
-        file,
-        message: "the column \"{typed}\" seems to mean \"{meant}\", so spell it just so",
-      }
-    }
-
-    // A row that's added to a header with no line break would pass as more columns.
-    if columns.has("date") and reader.names.any(name => is_date(name.last_bytes(10))) {
-      fail BadRecord {
-        file,
-        message: "a column's name ends in a date, so a row seems to be on the header's line",
-      }
-    }
-
-    while reader.next() {
-      if reader.row.all(cell => cell.is_blank()) { continue }
-
-      row = reader.decode<Row>(csv.RecordOptions {
-        trim_cells: true,
-        allow_missing: optional_columns,
-      })
-
-      handle(row, reader) catch BadRow(bad) {
-        fail BadRecord { file, message: "{bad.message}, on line {reader.line}" }
-      }
-    }
-  } catch e {
-    fail match e {
-      BadRecord(bad) => bad
-      csv.ParseError(bad) => BadRecord { file, message: "{bad}" }
-      csv.RecordError(bad) => BadRecord { file, message: "{bad}" }
-    }
-  }
-}
-
-// If an optional column is missing, and another is nearly named so, returns that one's name as it
-// was typed, and the right spelling.
-fn misnamed_column(typed_names: [Text], names: [Text]) -> (Text, Text)? {
-  for meant in optional_columns.filter(column => not names.has(column)) {
-    if typed_names.first_where(name => seems_to_mean(name, meant)) is some(typed) {
-      return (typed.trim(), meant)
-    }
-  }
-
-  none
-}
-
-fn seems_to_mean(name: Str, column: Str) -> Bool {
-  if column == "hold" { return has_word(name, "hold") or has_word(name, "holds") }
-  column.words().all(word => has_word(name, word))
-}
-
-fn has_word(name: Str, word: Str) -> Bool {
-  name.bytes.split_where(byte => not byte.is_letter()).any(run => run.equals_no_case_ascii(word))
-}
-
-fn is_date(text: Str) -> Bool { time.Date.parse(text) is not none }
