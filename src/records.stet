@@ -5,7 +5,8 @@ import time
 import unicode
 import ./account { Account, Entry }
 import ./calendar { Day, date_of }
-import ./money { Money, has_three_decimals }
+import ./money { Money }
+import ./records/amounts { read_amount }
 import ./records/layout { Layout, OptionalColumn }
 import ./records/rows { BadRow, each_row }
 import ./rules { NoticeName }
@@ -16,14 +17,15 @@ import ./unit { Unit }
 pub data Files { units: Text, charges: Text, payments: Text, notices: Text }
 
 data UnitRow { unit: Text, jurisdiction: Text, tenant_since: time.Date?, hold: Text? }
-data AmountRow { unit: Text, date: time.Date, amount: Text }
-data AmountCell { amount: Money }
 data NoticeRow { unit: Text, date: time.Date, notice: Text }
 
+// A charge or a payment. Its amount is read later, so that a former tenant's row is reported as one
+// whatever its amount.
+data EntryRow { unit: Text, date: time.Date }
+
 UnitRow is csv.Csv { tenant_since as "tenant since" }
-AmountRow is csv.Csv
-AmountCell is csv.Csv
 NoticeRow is csv.Csv
+EntryRow is csv.Csv
 
 const units_layout = Layout {
   file: "units.csv",
@@ -124,12 +126,12 @@ inline fn each_entry(layout: Layout, text: Str, edit units: Units, add: fn(edit 
 
   // If the whole file can be added up, so can any part of an account.
   var total: Money = 0
-  each_row<AmountRow>(layout, text, (row, reader) => {
+  each_row<EntryRow>(layout, text, (row, reader) => {
     invariant has_no_former_records(units)
 
     edit unit = units.get(unicode.name_key(row.unit)) else fail unknown_unit(row.unit)
     day = day_in_tenancy(unit, row.date)
-    amount = read_amount(row.amount, reader)
+    amount = read_amount(layout, reader)
     total = total.checked_add(amount)
       else fail BadRow { message: "the amounts are too large to add up" }
 
@@ -137,31 +139,3 @@ inline fn each_entry(layout: Layout, text: Str, edit units: Units, add: fn(edit 
     if amount > 0 { add(edit unit.account, Entry { day, amount }) }
   })
 }
-
-// Reads the amount of the reader's row, which is `typed`. It fails if that may have had a mark
-// after its thousands, as 1.200 and 1,200.00 do.
-fn read_amount(typed: Str, reader: csv.Reader) -> Money {
-  if has_three_decimals(typed) { fail unclear_amount("has three digits after its point") }
-  if not typed.has('.') and ignored_cell_after_amount(reader) is some(cell) {
-    (whole, decimals) = unicode.trim(cell).cut('.')
-    if whole.size is 2 | 3 and is_digits(whole) and is_digits(decimals else "") {
-      fail unclear_amount("seems to go on in the next column")
-    }
-  }
-
-  amount = reader.decode<AmountCell>(csv.RecordOptions { trim_cells: true }).amount
-  if amount < 0 { fail BadRow { message: "the amount is negative" } }
-  amount
-}
-
-fn unclear_amount(problem: Str) -> BadRow {
-  BadRow { message: "the amount {problem}, so write it as in 1200.00" }
-}
-
-fn ignored_cell_after_amount(reader: csv.Reader) -> Str? {
-  next = 1 + try reader.names.find("amount")
-  if try reader.names.get(next) is "unit" | "date" { return none }
-  reader.row[next]
-}
-
-fn is_digits(text: Str) -> Bool { text.bytes.all(byte => byte.is_digit()) }

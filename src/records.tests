@@ -30,7 +30,7 @@ test "each row goes to its unit, as a spreadsheet might have saved it" {
   ]
 }
 
-const three_decimals = "the amount has three digits after its point, so write it as in 1200.00"
+pub const three_decimals = "the amount has three digits after its point, so write it as in 1200.00"
 
 test "a payment that can't be read or placed is never skipped" {
   (row, message) = each(
@@ -81,30 +81,30 @@ test "two payments that look alike both count, even after a blank row" {
 }
 
 // What someone might type in a column that's ignored.
-table Memo | cell: Str                               | is_slip: Bool {
-  blank    | ""                                      | false
-  word     | "cash"                                  | false
-  listed   | "\"check 7, A-1, 2027-01-03, cleared\"" | false
-  call_log | "\"2027-01-02, called\n2027-01-03, called, out\"" | true
-  address  | "\"Ann Lee\nA-1\n5 Elm St, Apt 2, Northland\"" | true
-  ditto    | "\""                                    | true
-  opened   | "\"late"                                | true
-  inches   | "box of 10\""                           | true
+pub table Memo | cell: Str                               | is_slip: Bool {
+  blank        | ""                                      | false
+  word         | "cash"                                  | false
+  listed       | "\"check 7, A-1, 2027-01-03, cleared\"" | false
+  call_log     | "\"2027-01-02, called\n2027-01-03, called, out\"" | true
+  address      | "\"Ann Lee\nA-1\n5 Elm St, Apt 2, Northland\"" | true
+  ditto        | "\""                                    | true
+  opened       | "\"late"                                | true
+  inches       | "box of 10\""                           | true
 }
 
-table LineEnd    | text: Str  | is_slip: Bool {
-  lf             | "\n"       | false
-  cr_lf          | "\r\n"     | false
-  cr             | "\r"       | true
-  nothing        | ""         | true
-  line_separator | "\u{2028}" | true
+pub table LineEnd | text: Str  | is_slip: Bool {
+  lf              | "\n"       | false
+  cr_lf           | "\r\n"     | false
+  cr              | "\r"       | true
+  nothing         | ""         | true
+  line_separator  | "\u{2028}" | true
 }
 
 type Column = Int where 0 <= it <= 3
 type RowCount = Int where 0 <= it <= 3
 
 // A payments.csv that's kept by hand. The columns are in the order of their `ranks`.
-data Sheet {
+pub data Sheet {
   ranks: [Column; 4],
   memos: [Memo; 3],
   count: RowCount,
@@ -113,7 +113,7 @@ data Sheet {
   header_end: LineEnd?,  // if it differs from the rows'
 }
 
-fn Sheet.line(self, cells: [Text]) -> Text {
+pub fn Sheet.line(self, cells: [Text]) -> Text {
   order: List<Int> = [0, 1, 2, 3]
   order
     .sorted_by(at => @ranks[at])
@@ -234,81 +234,9 @@ test "each unit that's read has the tenant since that was typed for it" (sheet: 
   }
 }
 
-// How people write an amount. The point or comma goes before the cents.
-table Style     | thousands: Str | point: Str {
-  plain         | ""             | "."
-  commas        | ","            | "."
-  points        | "."            | ","
-  decimal_comma | ""             | ","
-  spaced_commas | ", "           | "."
-}
-
-type Digits = Int where 0 <= it <= 999
-type Cents = Int where 0 <= it <= 99
-
-data TypedAmount { thousands: Digits?, ones: Digits, cents: Cents?, style: Style }
-
-fn TypedAmount.whole(self) -> Int { 1000 * (@thousands else 0) + @ones }
-
-fn TypedAmount.text(self) -> Text {
-  decimals = @cents.map(cents => "{@style.point}{cents.zero_pad(2)}") else ""
-  @whole().with_commas().replace(",", @style.thousands) + decimals
-}
-
-test "an amount is read as it was meant, or else it wasn't written plainly and is refused" (
-  sheet: Sheet,
-  amount: TypedAmount,
-) {
-  // A blank memo that comes last is left off, if the amount's comma has taken its place.
-  var row = sheet.line(["B-2", "2027-01-05", amount.text(), ""])
-  if amount.text().has(',') { row = Text(row.trim_suffix(",")) }
-
-  text = "{sheet.line(["unit", "date", "amount", "memo"])}\n{row}\n"
-  is_charge = each(true, false)
-  files = if is_charge {
-    Files { ..sample(), charges: text }
-  } else {
-    Files { ..sample(), payments: text }
-  }
-
-  account = parse(files)[0].account catch _ {
-    expect amount.text() != TypedAmount { ..amount, style: :plain }.text()
-    return
-  }
-
-  entries = if is_charge { account.charges } else { account.payments }
-  expect entries.sum(each => each.amount.units) == 100 * amount.whole() + (amount.cents else 0)
-}
-
 // `cells` has an amount and a memo.
 pub fn payment_of(cells: Str) -> Files {
   Files { ..sample(), payments: "unit,date, Amount ,memo\nA-1,2027-01-05,{cells}\n" }
-}
-
-test "an amount is refused if it has just three digits after its point" {
-  expect problem(payment_of(each("1.200,", " 1.200 ,cash", ".200,", "0.000,", "1.200,50")))
-    == "payments.csv: {three_decimals}, on line 2"
-}
-
-test "an amount with no point is refused before an ignored cell of two or three digits" {
-  files = payment_of("{each("1", "120", "0")},{each("50", "000", " 200.00 ", "20.5", "200.")}")
-  expect problem(files)
-    == "payments.csv: the amount seems to go on in the next column, so write "
-      + "it as in 1200.00, on line 2"
-
-  charges = "date,unit,amount,{each("", "tenant since", "notice")}\n2027-01-05,A-1,1,200\n"
-  expect problem(Files { ..sample(), charges }).starts_with("charges.csv: the amount seems to go")
-}
-
-test "any other amount is read, whatever follows it" {
-  cells = each(
-    "120,{each("", "5", "5.00", "1002", "1002.00", "#101", "101a", "10.5%", "1.2.3", "-10")}",
-    "{each("120.", "120.0", "120.00", "120.0000")},101",
-  )
-  expect parse(payment_of(cells))[1].account.payments == [entry("2027-01-05", 120)]
-
-  payments = "unit,amount,date,cheque\nA-1,120,2027-01-05,101\n"
-  expect parse(Files { ..sample(), payments })[1].account.payments == [entry("2027-01-05", 120)]
 }
 
 test "a former tenant's row is named as one, whatever its amount" {
