@@ -1,4 +1,6 @@
-import ./helpers { entry, on, sending }
+// The tests of quotes, headers and amounts are in records/, and share the helpers that come first.
+import ./helpers { entry, sending }
+import ./records/sheet { LineEnd, Sheet }
 
 pub fn sample() -> Files {
   Files {
@@ -9,10 +11,52 @@ pub fn sample() -> Files {
   }
 }
 
+pub fn only_units(units: Str) -> Files {
+  no_amounts = "unit,date,amount"
+  Files { units, charges: no_amounts, payments: no_amounts, notices: "unit,date,notice" }
+}
+
+// `cells` has an amount and a memo.
+pub fn payment_of(cells: Str) -> Files {
+  Files { ..sample(), payments: "unit,date, Amount ,memo\nA-1,2027-01-05,{cells}\n" }
+}
+
 pub fn problem(files: Files) -> Text {
   _ = parse(files) catch e { return "{e.file}: {e.message}" }
   "none"
 }
+
+pub const three_decimals = "the amount has three digits after its point, so write it as in 1200.00"
+
+// Each list, with three of its columns and two rows.
+pub table Listing | header: Str              | first: Str              | second: Str {
+  units           | "unit,jurisdiction,hold" | "A-1,north,dispute"     | "B-2,south,"
+  charges         | "unit,date,amount"       | "A-1,2027-01-04,5.00"   | "B-2,2027-01-05,7.00"
+  payments        | "date,unit,amount"       | "2027-01-04,A-1,5.00"   | "2027-01-05,B-2,7.00"
+  notices         | "unit,date,notice"       | "A-1,2027-01-04,Notice" | "B-2,2027-01-05,Notice"
+}
+
+// Returns files in which this list is `text`, and the others have no records.
+pub fn Listing.with_text(self, text: Str) -> Files {
+  empty = only_units("unit,jurisdiction\nA-1,north\nB-2,south\n")
+  match self {
+    :units => Files { ..empty, units: text }
+    :charges => Files { ..empty, charges: text }
+    :payments => Files { ..empty, payments: text }
+    :notices => Files { ..empty, notices: text }
+  }
+}
+
+pub fn Listing.row_count(self, units: [Unit]) -> Int {
+  units.sum(unit => match self {
+    :units => 1
+    :charges => unit.account.charges.size
+    :payments => unit.account.payments.size
+    :notices => unit.notices.size
+  })
+}
+
+// Rows
 
 test "each row goes to its unit, as a spreadsheet might have saved it" {
   expect parse(sample()) == [
@@ -30,7 +74,20 @@ test "each row goes to its unit, as a spreadsheet might have saved it" {
   ]
 }
 
-pub const three_decimals = "the amount has three digits after its point, so write it as in 1200.00"
+test "each unit is listed once, and each notice names one" {
+  expect problem(Files { ..sample(), units: "unit,jurisdiction\nA-1,north\na-1,south" })
+    == "units.csv: unit \"a-1\" is listed twice, on line 3"
+  expect problem(Files { ..sample(), units: "unit,jurisdiction\n,north" })
+    == "units.csv: the unit is blank, on line 2"
+  expect problem(Files { ..sample(), notices: "unit,date,notice\nC-3,2027-01-01,Late notice" })
+    == "notices.csv: unit \"C-3\" isn't in units.csv, on line 2"
+}
+
+test "two payments that look alike both count, even after a blank row" {
+  payments = "unit,date,amount\nA-1,2027-01-03,5\n\n,,\nA-1,2027-01-03,5"
+  expect parse(Files { ..sample(), payments })[1].account.payments
+    == [entry("2027-01-03", 5), entry("2027-01-03", 5)]
+}
 
 test "a payment that can't be read or placed is never skipped" {
   (row, message) = each(
@@ -51,15 +108,6 @@ test "a payment that can't be read or placed is never skipped" {
     == "payments.csv: {message}"
 }
 
-test "each unit is listed once, and each notice names one" {
-  expect problem(Files { ..sample(), units: "unit,jurisdiction\nA-1,north\na-1,south" })
-    == "units.csv: unit \"a-1\" is listed twice, on line 3"
-  expect problem(Files { ..sample(), units: "unit,jurisdiction\n,north" })
-    == "units.csv: the unit is blank, on line 2"
-  expect problem(Files { ..sample(), notices: "unit,date,notice\nC-3,2027-01-01,Late notice" })
-    == "notices.csv: unit \"C-3\" isn't in units.csv, on line 2"
-}
-
 test "a payment can't be lost in the row or the column before it" {
   (payments, message) = each(
     ("unit,date,amount,memo\rA-1,2027-01-01,5,x\r", "a CR isn't followed by an LF, on line 1"),
@@ -74,75 +122,25 @@ test "a payment can't be lost in the row or the column before it" {
   expect problem(Files { ..sample(), payments }).starts_with("payments.csv: {message}")
 }
 
-test "two payments that look alike both count, even after a blank row" {
-  payments = "unit,date,amount\nA-1,2027-01-03,5\n\n,,\nA-1,2027-01-03,5"
-  expect parse(Files { ..sample(), payments })[1].account.payments
-    == [entry("2027-01-03", 5), entry("2027-01-03", 5)]
-}
-
-// What someone might type in a column that's ignored.
-pub table Memo | cell: Str                               | is_slip: Bool {
-  blank        | ""                                      | false
-  word         | "cash"                                  | false
-  listed       | "\"check 7, A-1, 2027-01-03, cleared\"" | false
-  call_log     | "\"2027-01-02, called\n2027-01-03, called, out\"" | true
-  address      | "\"Ann Lee\nA-1\n5 Elm St, Apt 2, Northland\"" | true
-  ditto        | "\""                                    | true
-  opened       | "\"late"                                | true
-  inches       | "box of 10\""                           | true
-}
-
-pub table LineEnd | text: Str  | is_slip: Bool {
-  lf              | "\n"       | false
-  cr_lf           | "\r\n"     | false
-  cr              | "\r"       | true
-  nothing         | ""         | true
-  line_separator  | "\u{2028}" | true
-}
-
-type Column = Int where 0 <= it <= 3
 type RowCount = Int where 0 <= it <= 3
-
-// A payments.csv that's kept by hand. The columns are in the order of their `ranks`.
-pub data Sheet {
-  ranks: [Column; 4],
-  memos: [Memo; 3],
-  count: RowCount,
-  is_spaced: Bool,
-  is_cr_lf: Bool,
-  header_end: LineEnd?,  // if it differs from the rows'
-}
-
-pub fn Sheet.line(self, cells: [Text]) -> Text {
-  order: List<Int> = [0, 1, 2, 3]
-  order
-    .sorted_by(at => @ranks[at])
-    .map(at => if @is_spaced and at < 3 { " {cells[at]} " } else { cells[at] })
-    .join(",")
-}
-
-fn Sheet.text(self) -> Text {
-  row_end: LineEnd = if @is_cr_lf { :cr_lf } else { :lf }
-  var text = @line(["unit", "date", "amount", "memo"]) + (@header_end else row_end).text
-  for at, memo in @memos[..@count] {
-    text.add(@line(["b-2", "2027-01-0{at + 1}", "{at + 1}", Text(memo.cell)]) + row_end.text)
-  }
-
-  text
-}
 
 test "every payment that was typed is read, or else the file has a slip and is refused" (
   sheet: Sheet,
+  count: RowCount,
+  header_end: LineEnd?,
 ) {
-  units = parse(Files { ..sample(), payments: sheet.text() }) catch _ {
-    expect sheet.memos[..sheet.count].any(memo => memo.is_slip)
-      or (sheet.header_end?.is_slip else false)
+  rows: List<List<Text>> = List.filled_by(count, at => ["b-2", "2027-01-0{at + 1}", "{at + 1}"])
+  payments = sheet.text(["unit", "date", "amount"], rows, header_end)
+  units = parse(Files { ..sample(), payments }) catch _ {
+    expect sheet.has_slip(count) or (header_end?.is_slip else false)
     return
   }
 
   expect units[0].account.payments
-    == List.filled_by(sheet.count, at => entry("2027-01-0{at + 1}", Money.units(100 * (at + 1))))
+    == List.filled_by(count, at => entry("2027-01-0{at + 1}", Money.units(100 * (at + 1))))
 }
+
+// The column `tenant since`
 
 test "a unit's tenant since is a date or blank, and its column isn't asked for" {
   header = "unit,jurisdiction,tenant since\nB-2,north, \n"
@@ -153,6 +151,12 @@ test "a unit's tenant since is a date or blank, and its column isn't asked for" 
     == "units.csv: tenant since: must be a date, such as 2026-01-02, on line 3"
   expect problem(Files { ..sample(), units: "unit,tenant since\n" })
     == "units.csv: the first line has to name the columns unit, jurisdiction"
+}
+
+test "a former tenant's row is named as one, whatever its amount" {
+  units = "unit,jurisdiction,tenant since\nA-1,north,2027-01-06\nB-2,north,\n"
+  expect problem(Files { ..payment_of(each("1.200,", "1,200.00", "-5,", "5.005,", ",")), units })
+    == "payments.csv: the row is dated before its unit's \"tenant since\", 2027-01-06, on line 2"
 }
 
 // Days around a New Year, in order.
@@ -211,39 +215,7 @@ test "files are read exactly when every row is the present tenant's, and then no
     == parse(undated).map(unit => (unit.account, unit.notices))
 }
 
-pub fn only_units(units: Str) -> Files {
-  no_amounts = "unit,date,amount"
-  Files { units, charges: no_amounts, payments: no_amounts, notices: "unit,date,notice" }
-}
-
-test "each unit that's read has the tenant since that was typed for it" (sheet: Sheet) {
-  row_end = if sheet.is_cr_lf { "\r\n" } else { "\n" }
-  var text = sheet.line(["unit", "jurisdiction", "tenant since", "memo"]) + row_end
-  for at, memo in sheet.memos {
-    text.add(sheet.line(["U{at}", "north", near_days[at], Text(memo.cell)]) + row_end)
-  }
-
-  units = parse(only_units(text)) catch _ {
-    expect sheet.memos.any(memo => memo.is_slip)
-    return
-  }
-
-  expect units.size == 3
-  for at, unit in units {
-    expect unit.name == "U{at}" and unit.tenant_since == on(near_days[at])
-  }
-}
-
-// `cells` has an amount and a memo.
-pub fn payment_of(cells: Str) -> Files {
-  Files { ..sample(), payments: "unit,date, Amount ,memo\nA-1,2027-01-05,{cells}\n" }
-}
-
-test "a former tenant's row is named as one, whatever its amount" {
-  units = "unit,jurisdiction,tenant since\nA-1,north,2027-01-06\nB-2,north,\n"
-  expect problem(Files { ..payment_of(each("1.200,", "1,200.00", "-5,", "5.005,", ",")), units })
-    == "payments.csv: the row is dated before its unit's \"tenant since\", 2027-01-06, on line 2"
-}
+// The column `hold`
 
 fn holds_with(cell: Str) -> List<Text?> {
   units = "unit, Hold ,jurisdiction\nA-1,{cell},north\nB-2,,north\n"
@@ -260,49 +232,28 @@ test "a blank cell is no hold" {
   expect holds_with(each("", "  ", "\t", "\u{a0}", "\"\"")) == [none, none]
 }
 
-test "each unit that's read has the hold that was typed for it" (sheet: Sheet, is_held: [Bool; 3]) {
-  row_end = if sheet.is_cr_lf { "\r\n" } else { "\n" }
-  var text = sheet.line(["unit", "jurisdiction", "hold", "memo"]) + row_end
-  var typed = Map<Text, Text>()
-  for at, memo in sheet.memos {
-    hold: Text = if is_held[at] { "case {at}" } else { "" }
-    text.add(sheet.line(["U{at}", "north", hold, Text(memo.cell)]) + row_end)
-    typed["U{at}"] = hold
-  }
+// Both optional columns
 
-  units = parse(only_units(text)) catch _ {
-    expect sheet.memos.any(memo => memo.is_slip)
+test "each unit that's read has the tenant since or the hold that was typed for it" (
+  sheet: Sheet,
+  is_held: [Bool; 3],
+) {
+  holds = List.filled_by(3, at => if is_held[at] { "case {at}" } else { "" })
+  (column, cells) = each(("tenant since", near_days), ("hold", holds))
+  rows: List<List<Text>> = List.filled_by(3, at => ["U{at}", "north", cells[at]])
+  units = parse(only_units(sheet.text(["unit", "jurisdiction", column], rows))) catch _ {
+    expect sheet.has_slip(3)
     return
   }
 
   expect units.size == 3
-  for unit in units { expect typed.get(unit.name) == (unit.hold else "") }
-}
+  for at, unit in units {
+    found = if column == "hold" {
+      unit.hold
+    } else {
+      unit.tenant_since.map(day => "{date_of(day)}")
+    }
 
-// Each list, with three of its columns and two rows.
-pub table Listing | header: Str              | first: Str              | second: Str {
-  units           | "unit,jurisdiction,hold" | "A-1,north,dispute"     | "B-2,south,"
-  charges         | "unit,date,amount"       | "A-1,2027-01-04,5.00"   | "B-2,2027-01-05,7.00"
-  payments        | "date,unit,amount"       | "2027-01-04,A-1,5.00"   | "2027-01-05,B-2,7.00"
-  notices         | "unit,date,notice"       | "A-1,2027-01-04,Notice" | "B-2,2027-01-05,Notice"
-}
-
-// Returns files in which this list is `text`, and the others have no records.
-pub fn Listing.with_text(self, text: Str) -> Files {
-  empty = only_units("unit,jurisdiction\nA-1,north\nB-2,south\n")
-  match self {
-    :units => Files { ..empty, units: text }
-    :charges => Files { ..empty, charges: text }
-    :payments => Files { ..empty, payments: text }
-    :notices => Files { ..empty, notices: text }
+    expect unit.name == "U{at}" and (found else "") == cells[at]
   }
-}
-
-pub fn Listing.row_count(self, units: [Unit]) -> Int {
-  units.sum(unit => match self {
-    :units => 1
-    :charges => unit.account.charges.size
-    :payments => unit.account.payments.size
-    :notices => unit.notices.size
-  })
 }

@@ -1,5 +1,6 @@
 import ../helpers { entry }
-import ../records { Files, Sheet, parse, payment_of, problem, sample, three_decimals }
+import ../records { Files, parse, payment_of, problem, sample, three_decimals }
+import ./sheet { Sheet }
 
 test "an amount is refused if it has just three digits after its point" {
   expect problem(payment_of(each("1.200,", " 1.200 ,cash", ".200,", "0.000,", "1.200,50")))
