@@ -3,7 +3,7 @@ import ./calendar { CalendarGap, Day, last_day, more_time_is_enough }
 import ./eligibility { may_start, owes_enough, start_holds, would_qualify }
 import ./rules { Rules }
 import ./schedule {
-  is_latest_sending, is_permitted, is_waited_out, known_plan_stands, sent_step_is_done,
+  is_latest_sending, is_permitted, is_waited_out, known_schedule_stands, sent_step_is_done,
 }
 import ./standing { Standing, UnknownNotice, assess, is_covered, is_standing, names_every_notice }
 import ./unit { Unit, has_record_between, last_record_between }
@@ -16,7 +16,7 @@ pub type Refusal =
   | closed_day
   // A payment or notice is dated after today, and no later than the auction. The standing leaves
   // it out, and it might cancel the auction or put it off. This is the day of the last one.
-  | later_record(Day)
+  | record_up_to_auction(Day)
   // One is dated after the auction, and may have the wrong date. This is the day of the last one.
   | record_after_auction(Day)
 
@@ -108,7 +108,7 @@ pub fn decide(unit: Unit, rules: Rules, today: Day, auction: Day) -> Decision {
   standing = assess(unit, rules, today)
   refusal = refusal_of(unit, rules, standing, today, auction)
   if refusal is none and standing is :scheduled(start, schedule) {
-    proof known_plan_stands(rules, unit.notices, start.day, today, schedule)
+    proof known_schedule_stands(rules, unit.notices, start.day, today, schedule)
     spec days = schedule.steps.map(step => step.day)
 
     // A later auction is permitted too, since its day is known and the last wait stays over.
@@ -143,7 +143,7 @@ fn refusal_of(unit: Unit, rules: Rules, standing: Standing, today: Day, auction:
 
   if auction < schedule.auction { return :before_earliest(schedule.auction) }
   if not rules.calendar.is_open(auction) { return :closed_day }
-  if last_record_between(unit, today, auction) is some(day) { return :later_record(day) }
+  if last_record_between(unit, today, auction) is some(day) { return :record_up_to_auction(day) }
   :record_after_auction(try last_record_between(unit, auction, last_day))
 }
 

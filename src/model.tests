@@ -389,8 +389,8 @@ fn Unit.schedule_lines(self, start: Int, today: Int) -> Text {
   }
 
   auction = steps[@law.waits().size]
-  is_ready = steps.count(step => step.is_sent) == @law.waits().size
-  condition = if is_ready { "" } else { ", if the notices are sent on those dates" }
+  is_all_sent = steps.count(step => step.is_sent) == @law.waits().size
+  condition = if is_all_sent { "" } else { ", if the notices are sent on those dates" }
   text
     + "  Earliest auction: {date(auction.day)}{condition}\n"
     + @quote(["notice {@law.waits().size}"], days_from(max(auction.allowed, today), auction.day))

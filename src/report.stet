@@ -134,8 +134,8 @@ fn Report.add_schedule(edit self, rules: Rules, schedule: Schedule, today: Day) 
     )
   }
 
-  is_ready = schedule.steps.all(step => step.is_done())
-  condition = if is_ready { "" } else { ", if the notices are sent on those dates" }
+  is_all_sent = schedule.steps.all(step => step.is_done())
+  condition = if is_all_sent { "" } else { ", if the notices are sent on those dates" }
   @say("Earliest auction: {date_of(schedule.auction)}{condition}")
   @cite(
     [rules.notices[rules.notices.size - 1].source]
@@ -202,7 +202,7 @@ pub fn verdict(unit: Unit, rules: Rules, decision: Decision, today: Day, auction
     :notice_not_sent(name) => "\"{name}\" still has to be sent"
     :before_earliest(earliest) => "the earliest date is {date_of(earliest)}"
     :closed_day => "that isn't a business day"
-    :later_record(day) => "a payment or notice is dated {date_of(day)}, after {date_of(today)}. Ask again with --on {date_of(day)}"
+    :record_up_to_auction(day) => "a payment or notice is dated {date_of(day)}, after {date_of(today)}. Ask again with --on {date_of(day)}"
     :record_after_auction(day) =>
       "a payment or notice is dated {date_of(day)}, after the auction. Check its date"
   }
@@ -272,7 +272,8 @@ fn Report.add_deadlines(edit self, rules: Rules, deadlines: Deadlines) {
 
 fn obstacle_reason(obstacle: Obstacle, today: Day) -> Text {
   match obstacle {
-    :later_record(day) => "A payment or notice is dated {date_of(day)}, after {date_of(today)}"
+    :record_after_today(day) =>
+      "A payment or notice is dated {date_of(day)}, after {date_of(today)}"
     :before_earliest(earliest) => "The earliest date is {date_of(earliest)}"
     :closed_day => "That isn't a business day"
     :on_hold => "The unit is on hold"

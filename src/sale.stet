@@ -4,13 +4,14 @@ import ./calendar { CalendarGap, Day, last_day, more_time_is_enough }
 import ./eligibility { has_minimum_balance, may_start, start_holds }
 import ./rules { Rules }
 import ./schedule {
-  Schedule, Sending, is_known_plan, is_latest_sending, is_permitted, no_step_is_sooner, plan,
+  Schedule, Sending, is_known_schedule, is_latest_sending, is_permitted, no_step_is_sooner,
+  earliest_schedule,
 }
 import ./standing { Standing, UnknownNotice, assess, is_standing, names_every_notice }
 import ./unit { Unit, has_record_between, last_record_between }
 
 pub type Obstacle =
-  | later_record(Day)  // the latest payment or notice, which is dated after today
+  | record_after_today(Day)  // the latest payment or notice, which is dated after today
   | before_earliest(Day)
   | closed_day
   | on_hold
@@ -72,10 +73,10 @@ pub fn outlook(unit: Unit, rules: Rules, today: Day, auction: Day) -> Outlook {
 
   // A record that's left uncounted comes before every other answer, and the latest is named.
   claim if succeeds and result is not :left_out {
-    (result is :not_that_day(:later_record(_))) == has_record_between(unit, today, last_day)
+    (result is :not_that_day(:record_after_today(_))) == has_record_between(unit, today, last_day)
   }
 
-  claim if succeeds and result is :not_that_day(:later_record(day)) {
+  claim if succeeds and result is :not_that_day(:record_after_today(day)) {
     has_record_between(unit, day - 1, day) and not has_record_between(unit, day, last_day)
   }
 
@@ -138,12 +139,12 @@ pub fn outlook(unit: Unit, rules: Rules, today: Day, auction: Day) -> Outlook {
 
   standing = assess(unit, rules, today)
   if standing is not :below_minimum and last_record_between(unit, today, last_day) is some(day) {
-    return :not_that_day(:later_record(day))
+    return :not_that_day(:record_after_today(day))
   }
 
   schedule = match standing {
     :below_minimum => return :left_out
-    :too_recent(later) => plan(rules, unit.notices, later.day, today)
+    :too_recent(later) => earliest_schedule(rules, unit.notices, later.day, today)
     :scheduled(_, present) => present
   }
 
@@ -247,7 +248,7 @@ proof fn last_days_are_exact(
   spec soonest = schedule.steps.map(step => step.day)
   spec sent_count = schedule.steps.size - last_days.size
 
-  require is_known_plan(rules, unit.notices, start, today, schedule)
+  require is_known_schedule(rules, unit.notices, start, today, schedule)
   require is_permitted(rules, unit.notices, start, today, soonest, schedule.auction)
   require auction >= schedule.auction and rules.calendar.is_business_day(auction)
   require are_last_days(rules, last_days, auction) and last_days.size > 0

@@ -49,7 +49,7 @@ test "a payment that restarts the process brings every notice back" {
 test "a later record is the first reason, unless the unit owes too little" {
   unit = notified_unit([entry("2027-12-28", 10), entry("2027-01-22", 60)])
   expect outlook_on(unit, each("2027-01-05", "2027-01-21"), each("2027-01-23", "2028-01-04"))
-    == :not_that_day(:later_record(on("2027-12-28")))
+    == :not_that_day(:record_after_today(on("2027-12-28")))
   expect outlook_on(unit, "2027-01-22", "2027-06-01") == :left_out
 }
 
@@ -67,7 +67,7 @@ test "a year's holidays are needed only if the answer gets as far as that year" 
 
   unit.account.payments = [entry("2027-12-21", 1)]
   expect outlook_on(unit, "2027-12-20", "2027-12-30")
-    == :not_that_day(:later_record(on("2027-12-21")))
+    == :not_that_day(:record_after_today(on("2027-12-21")))
 }
 
 test "a unit on hold is neither ready nor given last days, and any other answer stays" {

@@ -30,7 +30,7 @@ pub spec fn is_latest_sending(sent: [Sending], notice: Notice, day: Int, today: 
 
 // Whether everything before step number `position` leaves it free to happen on `day`. The auction
 // is the step after the last notice.
-spec fn is_ready(rules: Rules, start: Int, days: [Day], position: Int, day: Int) -> Bool {
+spec fn is_late_enough(rules: Rules, start: Int, days: [Day], position: Int, day: Int) -> Bool {
   if position == 0 { return day >= start }
   0 < position <= min(days.size, rules.notices.size)
     and rules.calendar.has_run_out(rules.notices[position - 1].wait, days[position - 1], day)
@@ -51,11 +51,11 @@ pub spec fn is_permitted(
 ) -> Bool {
   days.size == rules.notices.size
     and (every position, day in days {
-      is_ready(rules, start, days, position, day)
+      is_late_enough(rules, start, days, position, day)
         and (is_latest_sending(sent, rules.notices[position], day, today)
           or is_available(rules, today, day))
     })
-    and is_ready(rules, start, days, days.size, auction)
+    and is_late_enough(rules, start, days, days.size, auction)
     and is_available(rules, today, auction)
 }
 
@@ -107,7 +107,7 @@ spec fn is_step(
 
 // Whether every date in `schedule` is the first that the rules permit, with no guess about a day
 // in an unlisted year.
-pub spec fn is_known_plan(
+pub spec fn is_known_schedule(
   rules: Rules,
   sent: [Sending],
   start: Int,
@@ -138,8 +138,8 @@ fn latest_sending(sent: [Sending], notice: Notice, today: Day) -> Day? {
   sent.filter(one => one.is_of(notice) and one.day <= today).map(one => one.day).max()
 }
 
-// Plans a process that began on `start`, taking each step that's left as early as it can be taken.
-pub fn plan(rules: Rules, sent: [Sending], start: Day, today: Day) -> Schedule {
+// Dates a process that began on `start`, taking each step that's left as early as it can be taken.
+pub fn earliest_schedule(rules: Rules, sent: [Sending], start: Day, today: Day) -> Schedule {
   claim if succeeds {
     is_permitted(rules, sent, start, today, result.steps.map(step => step.day), result.auction)
   }
@@ -166,21 +166,21 @@ pub fn plan(rules: Rules, sent: [Sending], start: Day, today: Day) -> Schedule {
   }
 
   // It fails exactly when a date would rest on a day that the calendar doesn't know.
-  claim if succeeds { is_known_plan(rules, sent, start, today, result) }
+  claim if succeeds { is_known_schedule(rules, sent, start, today, result) }
   claim every known: Schedule {
-    if is_known_plan(rules, sent, start, today, known) { succeeds }
+    if is_known_schedule(rules, sent, start, today, known) { succeeds }
   }
 
   claim if fails :unlisted_year(year) { rules.calendar.lacks_year(year) }
 
   var steps = List<Step>(), allowed_from = start
   for position, notice in rules.notices {
-    spec planned = steps.map(step => step.day)
+    spec days_so_far = steps.map(step => step.day)
 
     invariant steps.size == position
-    invariant is_ready(rules, start, planned, position, allowed_from)
+    invariant is_late_enough(rules, start, days_so_far, position, allowed_from)
     invariant every at, step in steps {
-      is_ready(rules, start, planned, at, step.day)
+      is_late_enough(rules, start, days_so_far, at, step.day)
         and (is_latest_sending(sent, rules.notices[at], step.day, today)
           or is_available(rules, today, step.day))
     }
@@ -191,7 +191,7 @@ pub fn plan(rules: Rules, sent: [Sending], start: Day, today: Day) -> Schedule {
 
     invariant every days: [Day], auction: Int, day: Int {
       if is_permitted(rules, sent, start, today, days, auction)
-          and is_ready(rules, start, days, position, day) {
+          and is_late_enough(rules, start, days, position, day) {
         allowed_from <= day
       }
     }
@@ -207,13 +207,13 @@ pub fn plan(rules: Rules, sent: [Sending], start: Day, today: Day) -> Schedule {
     }
 
     invariant every known: Schedule {
-      if is_known_plan(rules, sent, start, today, known) {
+      if is_known_schedule(rules, sent, start, today, known) {
         known.allowed_from(position) == allowed_from
       }
     }
 
     proof more_time_is_enough(rules.calendar, notice.wait)
-    step = plan_notice(rules, latest_sending(sent, notice, today), allowed_from, today)
+    step = date_notice(rules, latest_sending(sent, notice, today), allowed_from, today)
     allowed_from = rules.calendar.after_wait(notice.wait, step.day)
 
     // The earlier notices' waits are still over, since this one's ends later.
@@ -235,25 +235,25 @@ pub fn plan(rules: Rules, sent: [Sending], start: Day, today: Day) -> Schedule {
   Schedule { steps, auction_allowed_from: allowed_from, auction }
 }
 
-fn plan_notice(rules: Rules, last_sent: Day?, allowed_from: Day, today: Day) -> Step {
+fn date_notice(rules: Rules, last_sent: Day?, allowed_from: Day, today: Day) -> Step {
   claim if fails :unlisted_year(year) { rules.calendar.lacks_year(year) }
 
   if last_sent is some(day) and day >= allowed_from { return Step { allowed_from, last_sent, day } }
   Step { allowed_from, last_sent, day: rules.calendar.first_business_day(max(allowed_from, today)) }
 }
 
-// No date in a known plan moves, whatever the other years' holidays turn out to be.
-pub proof fn known_plan_stands(
+// No date in a known schedule moves, whatever the other years' holidays turn out to be.
+pub proof fn known_schedule_stands(
   rules: Rules,
   sent: [Sending],
   start: Int,
   today: Int,
   schedule: Schedule,
 ) {
-  require is_known_plan(rules, sent, start, today, schedule)
+  require is_known_schedule(rules, sent, start, today, schedule)
 
   claim every fuller: Rules {
-    if rules.allows(fuller) { is_known_plan(fuller, sent, start, today, schedule) }
+    if rules.allows(fuller) { is_known_schedule(fuller, sent, start, today, schedule) }
   }
 
   claim every fuller: Rules {
@@ -312,7 +312,7 @@ pub proof fn no_step_is_sooner(
   }
 }
 
-// If a permitted process has every notice on file, a plan from the same start counts each of them.
+// If a permitted process has every notice on file, a schedule from the same start counts them all.
 pub proof fn sent_step_is_done(
   rules: Rules,
   sent: [Sending],
@@ -323,7 +323,7 @@ pub proof fn sent_step_is_done(
   auction: Int,
   position: Int,
 ) {
-  require is_known_plan(rules, sent, start, today, schedule)
+  require is_known_schedule(rules, sent, start, today, schedule)
   require is_permitted(rules, sent, start, today, days, auction) and 0 <= position < days.size
   require every at, day in days { is_latest_sending(sent, rules.notices[at], day, today) }
 

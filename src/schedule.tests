@@ -1,11 +1,11 @@
 import ./calendar { date_of }
 import ./helpers { on, sample_rules, sending }
 
-// Plans a process that began on Tuesday, January 5, 2027. The late notice has a wait of 7 days,
+// Dates a process that began on Tuesday, January 5, 2027. The late notice has a wait of 7 days,
 // and the lien notice of 5 business days. All dates are in 2027.
 fn dates(sent: [(Str, Str)], today: Str) -> Text {
   sendings = sent.map(((notice, date)) => sending("2027-{date}", "{notice} notice"))
-  schedule = plan(sample_rules(), sendings, on("2027-01-05"), on("2027-{today}"))
+  schedule = earliest_schedule(sample_rules(), sendings, on("2027-01-05"), on("2027-{today}"))
   steps =
     schedule.steps.map(step => "{if step.is_done() { "sent" } else { "send" }} {date_of(step.day)}")
   "{steps.join(", ")}, auction {date_of(schedule.auction)}".replace("2027-", "")
@@ -17,7 +17,7 @@ test "each step follows the wait before it" {
     == "sent 01-05, sent 01-13, auction 01-22"
 }
 
-test "nothing is planned in the past, or on a closed day" {
+test "nothing is scheduled in the past, or on a closed day" {
   expect dates([], "01-16") == "send 01-19, send 01-27, auction 02-04"
   expect dates([("late", "01-05"), ("lien", "01-13")], "02-06")
     == "sent 01-05, sent 01-13, auction 02-08"

@@ -6,7 +6,8 @@ import ./eligibility {
 }
 import ./rules { Rules }
 import ./schedule {
-  Schedule, Sending, is_known_plan, is_permitted, is_waited_out, known_plan_stands, plan,
+  Schedule, Sending, is_known_schedule, is_permitted, is_waited_out, known_schedule_stands,
+  earliest_schedule,
 }
 import ./unit { Unit }
 
@@ -21,7 +22,7 @@ pub spec fn is_standing(unit: Unit, rules: Rules, today: Int, standing: Standing
     :below_minimum => not has_minimum_balance(unit.account, rules, today)
     :too_recent(start) => will_start(unit.account, rules, today, start)
     :scheduled(start, schedule) => has_started(unit.account, rules, today, start)
-      and is_known_plan(rules, unit.notices, start.day, today, schedule)
+      and is_known_schedule(rules, unit.notices, start.day, today, schedule)
   }
 }
 
@@ -40,7 +41,7 @@ pub spec fn is_covered(unit: Unit, rules: Rules, today: Int) -> Bool {
   can_find_start(unit.account, rules, today) and every start: Start {
     if has_started(unit.account, rules, today, start) {
       names_every_notice(unit, rules, start.day, today) and any schedule: Schedule {
-        is_known_plan(rules, unit.notices, start.day, today, schedule)
+        is_known_schedule(rules, unit.notices, start.day, today, schedule)
       }
     }
   }
@@ -131,8 +132,8 @@ pub fn assess(unit: Unit, rules: Rules, today: Day) -> Standing {
     }
   }
 
-  schedule = plan(rules, unit.notices, start.day, today)
-  proof known_plan_stands(rules, unit.notices, start.day, today, schedule)
+  schedule = earliest_schedule(rules, unit.notices, start.day, today)
+  proof known_schedule_stands(rules, unit.notices, start.day, today, schedule)
   :scheduled(start, schedule)
 }
 
