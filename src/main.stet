@@ -145,7 +145,7 @@ fn plan(folder: Path, options: PlanOptions) -> Output {
   var groups = report.Groups()
   each_unit(folder, options.unit, (unit, law) => {
     by_rules(unit, law, rules => {
-      groups.add(unit, rules, sale.outlook(unit, rules, today, auction), today, auction)
+      groups.add(unit, rules, sale.plan(unit, rules, today, auction), today, auction)
     }) catch stop {
       groups.add_stopped(unit, stop.reasons, today)
     }

@@ -4,7 +4,7 @@ import ./approval { Decision, decide }
 import ./calendar { CalendarGap, Day, Wait, date_of, first_day, last_day, weekday_of }
 import ./eligibility { Start }
 import ./rules { Rules, Source }
-import ./sale { Deadlines, Obstacle, Outlook, outlook }
+import ./sale { Deadlines, Obstacle, Plan, plan }
 import ./schedule { Schedule }
 import ./standing { Standing, UnknownNotice, is_standing }
 import ./unit { Unit }
@@ -223,8 +223,8 @@ pub type Groups {
 
 pub fn Groups.new() -> Groups { Groups {} }
 
-pub fn Groups.add(edit self, unit: Unit, rules: Rules, found: Outlook, today: Day, auction: Day) {
-  proved require outlook(unit, rules, today, auction) returns made and made == found
+pub fn Groups.add(edit self, unit: Unit, rules: Rules, found: Plan, today: Day, auction: Day) {
+  proved require plan(unit, rules, today, auction) returns made and made == found
 
   match found {
     :left_out => @left_out += 1

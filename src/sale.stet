@@ -22,7 +22,7 @@ pub data Deadlines {
   last_days: List<Day>,  // one for each, in order
 }
 
-pub type Outlook = left_out | not_that_day(Obstacle) | ready | needs_notices(Deadlines)
+pub type Plan = left_out | not_that_day(Obstacle) | ready | needs_notices(Deadlines)
 
 // Whether the rules permit a process from `start`, with notices on `days`, to end in `auction`.
 // Each notice is either on file, or goes out on a business day from `today` on.
@@ -66,7 +66,7 @@ pub spec fn is_in_time(days: [Day], last_days: [Day]) -> Bool {
 }
 
 // Fails, with an UnknownNotice or a CalendarGap, if the rules don't cover the case.
-pub fn outlook(unit: Unit, rules: Rules, today: Day, auction: Day) -> Outlook {
+pub fn plan(unit: Unit, rules: Rules, today: Day, auction: Day) -> Plan {
   claim if succeeds {
     (result is :left_out) == not has_minimum_balance(unit.account, rules, today)
   }
@@ -161,7 +161,7 @@ pub fn outlook(unit: Unit, rules: Rules, today: Day, auction: Day) -> Outlook {
 }
 
 // The hold is looked at last, so that it can't hide a stop.
-fn unless_held(unit: Unit, take offer: Outlook) -> Outlook {
+fn unless_held(unit: Unit, take offer: Plan) -> Plan {
   if unit.hold is none { offer } else { :not_that_day(:on_hold) }
 }
 
@@ -336,30 +336,30 @@ pub proof fn hold_changes_only_a_sale(
 
   spec held = Unit { ..unit, hold: reason }
 
-  claim if outlook(unit, rules, today, auction) returns found {
-    outlook(held, rules, today, auction) returns other
+  claim if plan(unit, rules, today, auction) returns found {
+    plan(held, rules, today, auction) returns other
       and other == if found is :ready | :needs_notices(_) { :not_that_day(:on_hold) } else { found }
   }
 
-  claim if outlook(unit, rules, today, auction) fails CalendarGap(gap) {
-    outlook(held, rules, today, auction) fails CalendarGap(other) and other == gap
+  claim if plan(unit, rules, today, auction) fails CalendarGap(gap) {
+    plan(held, rules, today, auction) fails CalendarGap(other) and other == gap
   }
 
-  claim if outlook(unit, rules, today, auction) fails UnknownNotice(unknown) {
-    outlook(held, rules, today, auction) fails UnknownNotice(other) and other == unknown
+  claim if plan(unit, rules, today, auction) fails UnknownNotice(unknown) {
+    plan(held, rules, today, auction) fails UnknownNotice(other) and other == unknown
   }
 }
 
 // The rest of this file compares a plan with what `approve` decides.
 
 pub proof fn ready_means_approved(unit: Unit, rules: Rules, today: Day, auction: Day) {
-  claim if outlook(unit, rules, today, auction) returns found {
+  claim if plan(unit, rules, today, auction) returns found {
     (found is :ready)
       == (decide(unit, rules, today, auction) returns decision and decision.refusal is none)
   }
 
   claim if decide(unit, rules, today, auction) returns decision and decision.refusal is none {
-    outlook(unit, rules, today, auction) returns found and found is :ready
+    plan(unit, rules, today, auction) returns found and found is :ready
   }
 }
 
@@ -386,7 +386,7 @@ pub proof fn approval_was_in_time(
 ) {
   require is_sequel(unit, rules, today, later) and asked_on >= today
 
-  claim if outlook(unit, rules, today, auction) returns found
+  claim if plan(unit, rules, today, auction) returns found
       and decide(later, rules, asked_on, auction) returns decision
       and decision.refusal is none {
     found is not :not_that_day(:before_earliest(_))
@@ -423,7 +423,7 @@ pub proof fn last_days_are_approved(
   later: Unit,
   asked_on: Day,
 ) {
-  require outlook(unit, rules, today, auction) returns found
+  require plan(unit, rules, today, auction) returns found
     and found is :needs_notices(deadlines)
     and deadlines.last_days == last_days
   require has_sent_on(unit, rules, today, last_days, later, asked_on)

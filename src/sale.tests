@@ -1,10 +1,10 @@
 import ./helpers { entry, notified_unit, on, sample_rules, sending }
 
-fn outlook_on(unit: Unit, today: Str, auction: Str, policy: Str = "continues") -> Outlook {
-  outlook(unit, sample_rules(policy), on(today), on(auction))
+fn plan_on(unit: Unit, today: Str, auction: Str, policy: Str = "continues") -> Plan {
+  plan(unit, sample_rules(policy), on(today), on(auction))
 }
 
-fn needs(first_day: Str, last_days: [Str]) -> Outlook {
+fn needs(first_day: Str, last_days: [Str]) -> Plan {
   :needs_notices(Deadlines { first_day: on(first_day), last_days: last_days.map(day => on(day)) })
 }
 
@@ -12,49 +12,49 @@ fn needs(first_day: Str, last_days: [Str]) -> Outlook {
 fn unnotified_unit() -> Unit { Unit { ..notified_unit(), notices: [] } }
 
 test "a unit with every notice is ready for any business day from its earliest" {
-  expect outlook_on(notified_unit(), "2027-01-21", each("2027-01-28", "2027-06-01")) == :ready
-  expect outlook_on(notified_unit(), "2027-01-21", "2027-01-30") == :not_that_day(:closed_day)
-  expect outlook_on(notified_unit(), "2027-01-21", each("2027-01-27", "2027-01-23", "2026-01-02"))
+  expect plan_on(notified_unit(), "2027-01-21", each("2027-01-28", "2027-06-01")) == :ready
+  expect plan_on(notified_unit(), "2027-01-21", "2027-01-30") == :not_that_day(:closed_day)
+  expect plan_on(notified_unit(), "2027-01-21", each("2027-01-27", "2027-01-23", "2026-01-02"))
     == :not_that_day(:before_earliest(on("2027-01-28")))
 }
 
 test "only the notices that are left get last days" {
   var unit = unnotified_unit()
-  expect outlook_on(unit, "2027-01-16", "2027-02-10")
+  expect plan_on(unit, "2027-01-16", "2027-02-10")
     == needs("2027-01-19", ["2027-01-25", "2027-02-02"])
 
   // The second is too early to count.
   unit.notices = [sending("2027-01-12", "Late notice"), sending("2027-01-13", "Lien notice")]
-  expect outlook_on(unit, "2027-01-16", "2027-02-10") == needs("2027-01-20", ["2027-02-02"])
+  expect plan_on(unit, "2027-01-16", "2027-02-10") == needs("2027-01-20", ["2027-02-02"])
 }
 
 test "a unit that doesn't qualify yet is planned from the day on which it will" {
   unit = Unit { ..notified_unit(), notices: [sending("2027-01-04", "Late notice")] }
-  expect outlook_on(unit, "2027-01-05", "2027-01-28")
+  expect plan_on(unit, "2027-01-05", "2027-01-28")
     == needs("2027-01-12", ["2027-01-12", "2027-01-20"])
-  expect outlook_on(unit, "2027-01-05", "2027-01-27")
+  expect plan_on(unit, "2027-01-05", "2027-01-27")
     == :not_that_day(:before_earliest(on("2027-01-28")))
 }
 
 test "a payment that restarts the process brings every notice back" {
   unit = notified_unit([entry("2027-01-21", 10)])
   last_days = ["2027-02-11", "2027-02-19"]
-  expect outlook_on(unit, "2027-01-21", "2027-03-01") == :ready
-  expect outlook_on(unit, "2027-01-21", "2027-03-01", "restarts notices")
+  expect plan_on(unit, "2027-01-21", "2027-03-01") == :ready
+  expect plan_on(unit, "2027-01-21", "2027-03-01", "restarts notices")
     == needs("2027-01-22", last_days)
-  expect outlook_on(unit, "2027-01-21", "2027-03-01", "restarts everything")
+  expect plan_on(unit, "2027-01-21", "2027-03-01", "restarts everything")
     == needs("2027-02-01", last_days)
 }
 
 test "a later record is the first reason, unless the unit owes too little" {
   unit = notified_unit([entry("2027-12-28", 10), entry("2027-01-22", 60)])
-  expect outlook_on(unit, each("2027-01-05", "2027-01-21"), each("2027-01-23", "2028-01-04"))
+  expect plan_on(unit, each("2027-01-05", "2027-01-21"), each("2027-01-23", "2028-01-04"))
     == :not_that_day(:record_after_today(on("2027-12-28")))
-  expect outlook_on(unit, "2027-01-22", "2027-06-01") == :left_out
+  expect plan_on(unit, "2027-01-22", "2027-06-01") == :left_out
 }
 
 test "a year's holidays are needed only if the answer gets as far as that year" {
-  expect outlook_on(
+  expect plan_on(
     each(notified_unit(), unnotified_unit()),
     "2027-01-21",
     "2028-01-08",
@@ -63,26 +63,26 @@ test "a year's holidays are needed only if the answer gets as far as that year" 
   // It will qualify on December 26, too late for an auction in 2027.
   var unit = unnotified_unit()
   unit.account.charges = [entry("2027-12-15", 150)]
-  expect outlook_on(unit, "2027-12-20", "2027-12-30") fails :unlisted_year(2028)
+  expect plan_on(unit, "2027-12-20", "2027-12-30") fails :unlisted_year(2028)
 
   unit.account.payments = [entry("2027-12-21", 1)]
-  expect outlook_on(unit, "2027-12-20", "2027-12-30")
+  expect plan_on(unit, "2027-12-20", "2027-12-30")
     == :not_that_day(:record_after_today(on("2027-12-21")))
 }
 
 test "a unit on hold is neither ready nor given last days, and any other answer stays" {
   unit = Unit { ..each(notified_unit(), unnotified_unit()), hold: "dispute" }
-  expect outlook_on(unit, "2027-01-21", "2027-06-01") == :not_that_day(:on_hold)
+  expect plan_on(unit, "2027-01-21", "2027-06-01") == :not_that_day(:on_hold)
 
-  expect outlook_on(unit, "2026-12-31", "2027-06-01") == :left_out
-  expect outlook_on(unit, "2027-01-21", "2027-01-27") is :not_that_day(:before_earliest(_))
-  expect outlook_on(unit, "2027-01-21", "2027-06-05") == :not_that_day(:closed_day)
-  expect outlook_on(unit, "2027-01-21", "2028-01-04") fails :unlisted_year(2028)
+  expect plan_on(unit, "2026-12-31", "2027-06-01") == :left_out
+  expect plan_on(unit, "2027-01-21", "2027-01-27") is :not_that_day(:before_earliest(_))
+  expect plan_on(unit, "2027-01-21", "2027-06-05") == :not_that_day(:closed_day)
+  expect plan_on(unit, "2027-01-21", "2028-01-04") fails :unlisted_year(2028)
 }
 
 // The answer, or else the stop, as text.
 fn answer_or_stop(unit: Unit, rules: Rules, today: Day, auction: Day) -> Text {
-  found = outlook(unit, rules, today, auction) catch e { return "stopped: {e}" }
+  found = plan(unit, rules, today, auction) catch e { return "stopped: {e}" }
   if found is :needs_notices(_) { "needs notices" } else { "{found}" }
 }
 
@@ -96,7 +96,7 @@ test "whichever years are listed, a hold changes only ready and needs notices" {
         cleared = answer_or_stop(unit, rules, today, auction)
         expect answer_or_stop(Unit { ..unit, hold: "dispute" }, rules, today, auction)
           == if cleared is "ready" | "needs notices" {
-            "{Outlook.not_that_day(:on_hold)}"
+            "{Plan.not_that_day(:on_hold)}"
           } else {
             cleared
           }
