@@ -1,7 +1,6 @@
 // Reads the folder that holds a facility's records and rules.
 import io
 import ./records { Files }
-import ./report { rules_file }
 import ./rules { Rules }
 import ./unit { Unit }
 
@@ -18,12 +17,13 @@ pub fn read_units(folder: Path) -> List<Unit> {
 }
 
 // Trouble here stops only the units of this jurisdiction, so it isn't a failure.
-pub fn read_law(folder: Path, jurisdiction: Str) -> Law {
+pub fn read_law(folder: Path, unit: Unit) -> Law {
+  jurisdiction = unit.jurisdiction
   if jurisdiction.is_empty() {
     return :unknown(["units.csv gives this unit no jurisdiction"])
   }
 
-  file = rules_file(jurisdiction)
+  file = unit.rules_file()
   text = io.read_text("{folder}/rules/{jurisdiction}.txt") catch e {
     return :unknown(["{file}: {e.reason}"])
   }

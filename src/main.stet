@@ -7,6 +7,7 @@ import unicode
 import ./approval
 import ./calendar { CalendarGap, Day }
 import ./facility { Law }
+import ./plan_report
 import ./records/rows { BadRecord }
 import ./report
 import ./rules { Rules }
@@ -71,10 +72,7 @@ fn each_unit(folder: Path, only: Text?, visit: fn(Unit, Law)) {
 
   var laws = Map<Text, Law>()
   for unit in units {
-    law = laws.get_or_insert_by(
-      unit.jurisdiction,
-      () => facility.read_law(folder, unit.jurisdiction),
-    )
+    law = laws.get_or_insert_by(unit.jurisdiction, () => facility.read_law(folder, unit))
     visit(unit, law)
   }
 }
@@ -127,7 +125,7 @@ fn approve(folder: Path, options: ApproveOptions) -> Output {
   unit = find_unit(facility.read_units(folder), options.unit)
   today = options.on.day_number()
   auction = options.auction.day_number()
-  section = by_rules(unit, facility.read_law(folder, unit.jurisdiction), rules => {
+  section = by_rules(unit, facility.read_law(folder, unit), rules => {
     decision = approval.decide(unit, rules, today, auction)
     description = report.describe(unit, rules, decision.standing, today)
     verdict = report.verdict(unit, rules, decision, today, auction)
@@ -142,7 +140,7 @@ fn approve(folder: Path, options: ApproveOptions) -> Output {
 fn plan(folder: Path, options: PlanOptions) -> Output {
   today = options.on.day_number()
   auction = options.auction.day_number()
-  var groups = report.Groups()
+  var groups = plan_report.Groups()
   each_unit(folder, options.unit, (unit, law) => {
     by_rules(unit, law, rules => {
       groups.add(unit, rules, sale.plan(unit, rules, today, auction), today, auction)

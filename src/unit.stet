@@ -12,6 +12,9 @@ pub data Unit {
   notices: List<Sending> = [],
 }
 
+// The path of the unit's rules within the facility's folder, for messages.
+pub fn Unit.rules_file(self) -> Text { "rules/{@jurisdiction}.txt" }
+
 pub spec fn Unit.has_no_former_record(self) -> Bool {
   first = @tenant_since else return true
   (every charge in @account.charges { charge.day >= first })
