@@ -2,10 +2,11 @@
 import io
 import ./records { Files }
 import ./rules { Rules }
+import ./stop { Stop }
 import ./unit { Unit }
 
-// A jurisdiction's rules, or the reasons that there are none to go by.
-pub type Law = known(Rules) | unknown(List<Text>)
+// A jurisdiction's rules, or the reason that there are none to go by.
+pub type Law = known(Rules) | unknown(Stop)
 
 pub fn read_units(folder: Path) -> List<Unit> {
   records.parse(Files {
@@ -17,23 +18,13 @@ pub fn read_units(folder: Path) -> List<Unit> {
 }
 
 // Trouble here stops only the units of this jurisdiction, so it isn't a failure.
-pub fn read_law(folder: Path, unit: Unit) -> Law {
-  jurisdiction = unit.jurisdiction
-  if jurisdiction.is_empty() {
-    return :unknown(["units.csv gives this unit no jurisdiction"])
-  }
+pub fn read_law(folder: Path, jurisdiction: Str) -> Law {
+  if jurisdiction.is_empty() { return :unknown(:no_jurisdiction) }
 
-  file = unit.rules_file()
   text = io.read_text("{folder}/rules/{jurisdiction}.txt") catch e {
-    return :unknown(["{file}: {e.reason}"])
+    return :unknown(:unreadable_rules(e.reason))
   }
 
-  found = rules.parse(text) catch e {
-    return :unknown(e.problems.map(problem => {
-      place = if problem.line is some(line) { "{file}:{line}" } else { file }
-      "{place}: {problem.message}"
-    }))
-  }
-
+  found = rules.parse(text) catch e { return :unknown(:unusable_rules(e.problems)) }
   :known(found)
 }

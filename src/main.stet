@@ -13,6 +13,7 @@ import ./report
 import ./rules { Rules }
 import ./sale
 import ./standing { UnknownNotice }
+import ./stop { Stop }
 import ./unit { Unit }
 
 // Schedules lien notices for overdue storage units, by the rules that you supply. FOLDER holds
@@ -54,9 +55,6 @@ PlanOptions is cli.Cli {
 
 type NoSuchUnit { name: Text }
 
-// Why a unit is stopped for lack of rules.
-type Stop { reasons: List<Text> }
-
 // `is_ok` is false if a unit was stopped or an auction was refused.
 type Output { text: Text, is_ok: Bool }
 
@@ -72,40 +70,37 @@ fn each_unit(folder: Path, only: Text?, visit: fn(Unit, Law)) {
 
   var laws = Map<Text, Law>()
   for unit in units {
-    law = laws.get_or_insert_by(unit.jurisdiction, () => facility.read_law(folder, unit))
+    law = laws.get_or_insert_by(
+      unit.jurisdiction,
+      () => facility.read_law(folder, unit.jurisdiction),
+    )
     visit(unit, law)
   }
 }
 
-// Calls `answer` with the unit's rules. It fails with a Stop if there are none, or they don't cover
+// Calls `answer` with a unit's rules. It fails with a Stop if there are none, or they don't cover
 // its case.
-fn by_rules<T>(
-  unit: Unit,
-  law: Law,
-  answer: fn(Rules) -> T fails CalendarGap | UnknownNotice,
-) -> T {
+fn by_rules<T>(law: Law, answer: fn(Rules) -> T fails CalendarGap | UnknownNotice) -> T {
   match law {
-    :unknown(reasons) => fail Stop { reasons }
+    :unknown(stop) => fail stop
     :known(rules) => answer(rules) catch e {
-      reason = match e {
-        CalendarGap(gap) => report.gap_reason(unit, gap)
-        UnknownNotice(unknown) => report.unknown_notice_reason(unit, unknown)
+      fail match e {
+        CalendarGap(gap) => Stop.calendar_gap(gap)
+        UnknownNotice(unknown) => Stop.unknown_notice(unknown.sending)
       }
-
-      fail Stop { reasons: [reason] }
     }
   }
 }
 
 fn stopped(unit: Unit, stop: Stop, today: Day) -> Output {
-  Output { text: report.stopped(unit, stop.reasons, today), is_ok: false }
+  Output { text: stop.describe(unit, today), is_ok: false }
 }
 
 fn schedule(folder: Path, options: ScheduleOptions) -> Output {
   today = options.on.day_number()
   var output = Output { text: "Standing on {options.on}\n", is_ok: true }
   each_unit(folder, options.unit, (unit, law) => {
-    section = by_rules(unit, law, rules => {
+    section = by_rules(law, rules => {
       Output {
         text: report.describe(unit, rules, standing.assess(unit, rules, today), today),
         is_ok: true,
@@ -125,7 +120,7 @@ fn approve(folder: Path, options: ApproveOptions) -> Output {
   unit = find_unit(facility.read_units(folder), options.unit)
   today = options.on.day_number()
   auction = options.auction.day_number()
-  section = by_rules(unit, facility.read_law(folder, unit), rules => {
+  section = by_rules(facility.read_law(folder, unit.jurisdiction), rules => {
     decision = approval.decide(unit, rules, today, auction)
     description = report.describe(unit, rules, decision.standing, today)
     verdict = report.verdict(unit, rules, decision, today, auction)
@@ -142,10 +137,10 @@ fn plan(folder: Path, options: PlanOptions) -> Output {
   auction = options.auction.day_number()
   var groups = plan_report.Groups()
   each_unit(folder, options.unit, (unit, law) => {
-    by_rules(unit, law, rules => {
+    by_rules(law, rules => {
       groups.add(unit, rules, sale.plan(unit, rules, today, auction), today, auction)
     }) catch stop {
-      groups.add_stopped(unit, stop.reasons, today)
+      groups.add_stopped(unit, stop, today)
     }
   })
 

@@ -1,9 +1,9 @@
 // Lays out what `plan` prints: each unit under its answer, with the most urgent first, and counts.
 import ./calendar { Day, date_of }
-import ./report { stopped }
 import ./rules { Rules }
 import ./sale { Deadlines, Obstacle, Plan, plan }
 import ./section { Section }
+import ./stop { Stop }
 import ./unit { Unit }
 
 // The units of a plan for a fixed auction day, each as it's printed.
@@ -36,8 +36,8 @@ pub fn Groups.add(edit self, unit: Unit, rules: Rules, found: Plan, today: Day, 
   }
 }
 
-pub fn Groups.add_stopped(edit self, unit: Unit, reasons: [Text], today: Day) {
-  @stopped.push(stopped(unit, reasons, today))
+pub fn Groups.add_stopped(edit self, unit: Unit, stop: Stop, today: Day) {
+  @stopped.push(stop.describe(unit, today))
 }
 
 pub fn Groups.has_stopped(self) -> Bool { not @stopped.is_empty() }

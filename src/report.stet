@@ -1,31 +1,12 @@
 // Words a unit's standing and the verdict on its auction, with the rules behind each date.
 import ./approval { Decision, decide }
-import ./calendar { CalendarGap, Day, Wait, date_of, first_day, last_day, weekday_of }
+import ./calendar { Day, Wait, date_of, first_day, last_day, weekday_of }
 import ./eligibility { Start }
 import ./rules { Rules, Source }
 import ./schedule { Schedule }
 import ./section { Section }
-import ./standing { Standing, UnknownNotice, is_standing }
+import ./standing { Standing, is_standing }
 import ./unit { Unit }
-
-pub fn stopped(unit: Unit, reasons: [Text], today: Day) -> Text {
-  var section = Section(unit, "STOPPED, for lack of rules", today)
-  for reason in reasons { section.say(reason) }
-  section.text
-}
-
-pub fn gap_reason(unit: Unit, gap: CalendarGap) -> Text {
-  file = unit.rules_file()
-  match gap {
-    :unlisted_year(year) => "{file}: no rule for \"holidays {year.zero_pad(4)}\""
-    :after_year_9999 => "{file}: the schedule would go past the year 9999"
-  }
-}
-
-pub fn unknown_notice_reason(unit: Unit, unknown: UnknownNotice) -> Text {
-  file = unit.rules_file()
-  "{file}: no rule for \"{unknown.sending.name.written}\", sent on {date_of(unknown.sending.day)}"
-}
 
 pub fn describe(unit: Unit, rules: Rules, standing: Standing, today: Day) -> Text {
   // No command can print dates that weren't worked out for this unit, these rules and this day.

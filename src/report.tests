@@ -49,16 +49,6 @@ test "a unit that's off the schedule has no auction date" {
     """
 }
 
-test "a name can't forge a line" {
-  unit = Unit { name: "A\n  Earliest auction: now", jurisdiction: "north" }
-  expect stopped(unit, [], on("2027-01-01")).lines().size == 2
-}
-
-test "nor can the reason for a hold" {
-  unit = Unit { name: "A-1", jurisdiction: "north", hold: "dispute\r\nAPPROVED: auction" }
-  expect stopped(unit, [], on("2027-01-01")).lines().size == 3
-}
-
 // The first charge's wait ends on the same day as the second's, but only because of the holiday.
 test "a payment that leaves the start where it was leaves its reason and its rules too" {
   rules = Rules { ..sample_rules(), overdue: Wait { days: 1, counting: :business_days } }
