@@ -1,6 +1,6 @@
 // Decides whether an auction may be held on a date that the manager proposes.
 import ./calendar { CalendarGap, Day, last_day, more_time_is_enough }
-import ./eligibility { may_start, owes_enough, start_holds, would_qualify }
+import ./eligibility { may_start, owes_enough, start_holds }
 import ./rules { Rules }
 import ./schedule {
   is_latest_sending, is_permitted, is_waited_out, known_schedule_stands, sent_step_is_done,
@@ -46,7 +46,8 @@ pub fn decide(unit: Unit, rules: Rules, today: Day, auction: Day) -> Decision {
         and unit.hold is none)
   }
 
-  // Nobody's goods are sold while their unit is on hold.
+  // Nobody's goods are sold while their unit is on hold. The next claim implies this, but it's
+  // about the order of the reasons, and this has to hold even if that order changes.
   claim if succeeds and result.refusal is none { unit.hold is none }
 
   // A hold comes before every other reason, and the unit is stopped only if its schedule is.

@@ -115,7 +115,7 @@ pub spec fn Calendar.allows(self, other: Calendar) -> Bool {
 // Fails for a year whose holidays weren't listed, since any of its days might be one.
 pub fn Calendar.is_open(self, day: Day) -> Bool {
   claim if succeeds { result == @is_business_day(day) }
-  claim fails == (@listed_years is some(years) and not years.has(date_of(day).year))
+  claim fails == @lacks_year(date_of(day).year)
 
   year = date_of(day).year
   if @listed_years is some(years) and not years.has(year) { fail CalendarGap.unlisted_year(year) }
@@ -128,13 +128,9 @@ pub fn days_after(day: Day, count: Size) -> Day {
 
 // Returns the first business day on or after `earliest`.
 pub fn Calendar.first_business_day(self, earliest: Day) -> Day {
-  claim if succeeds { result >= earliest and @is_business_day(result) }
-  claim if succeeds {
-    every day in earliest..result { not @is_business_day(day) }
-  }
-
-  // It fails exactly when it would have to guess about a day.
   claim if succeeds { @next_opens_on(earliest, result) }
+
+  // It fails only when it would have to guess about a day.
   claim every open: Day {
     if @next_opens_on(earliest, open) { succeeds }
   }

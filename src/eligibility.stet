@@ -122,18 +122,12 @@ pub fn eligibility_on(account: Account, rules: Rules, today: Day) -> Eligibility
           or may_start(account, rules, today, today)))
   }
 
-  // The process starts no earlier than it may, and no later.
-  claim if succeeds and result is :qualifies(start) {
-    may_start(account, rules, start.day, today)
-      and not may_start(account, rules, start.day - 1, today)
-  }
-
   // A tenant owes too little exactly when their balance is under the minimum.
   claim if succeeds {
     (result is :below_minimum) == not has_minimum_balance(account, rules, today)
   }
 
-  // The date and the reason that are printed are right.
+  // The process starts no earlier than it may, and no later, and the reason that's given is true.
   claim if succeeds and result is :too_recent(start) { will_start(account, rules, today, start) }
   claim if succeeds and result is :qualifies(start) { has_started(account, rules, today, start) }
 

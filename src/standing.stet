@@ -6,8 +6,8 @@ import ./eligibility {
 }
 import ./rules { Rules }
 import ./schedule {
-  Schedule, Sending, is_known_schedule, is_permitted, is_waited_out, known_schedule_stands,
-  earliest_schedule,
+  Schedule, Sending, earliest_schedule, is_known_schedule, is_permitted, is_waited_out,
+  known_schedule_stands,
 }
 import ./unit { Unit }
 
@@ -123,6 +123,11 @@ pub fn assess(unit: Unit, rules: Rules, today: Day) -> Standing {
     :below_minimum => return :below_minimum
     :too_recent(later) => return :too_recent(later)
     :qualifies(since) => since
+  }
+
+  // No process may start sooner. Without this step, the proof about earlier auctions is slow.
+  prove every other: Int {
+    if may_start(unit.account, rules, other, today) { start.day <= other }
   }
 
   for sending in unit.notices {
