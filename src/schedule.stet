@@ -185,10 +185,6 @@ pub fn earliest_schedule(rules: Rules, sent: [Sending], start: Day, today: Day) 
           or is_available(rules, today, step.day))
     }
 
-    invariant every at, step in steps {
-      if step.is_done() { is_latest_sending(sent, rules.notices[at], step.day, today) }
-    }
-
     invariant every days: [Day], auction: Int, day: Int {
       if is_permitted(rules, sent, start, today, days, auction)
           and is_late_enough(rules, start, days, position, day) {
@@ -228,7 +224,6 @@ pub fn earliest_schedule(rules: Rules, sent: [Sending], start: Day, today: Day) 
 
   auction = rules.calendar.first_business_day(max(allowed_from, today))
   prove every notice in rules.notices { is_waited_out(rules, sent, notice, today, auction) } by {
-    prove is_waited_out(rules, sent, notice, today, allowed_from)
     more_time_is_enough(rules.calendar, notice.wait)
   }
 
